@@ -1,0 +1,115 @@
+// Sorts the species by how well they agree with the answers.
+import ./key { Key, Species, allows }
+
+// What the user has said about one trait. A list of replies has one for each trait, in the table's
+// order, so it doesn't record which was given first.
+pub type Reply = open | skipped | chose(Size)
+
+// A species that disagrees with just one answer, which is the one for the trait in `column`.
+pub data NearMiss { row: Size, column: Size }
+
+// The species that remain. Both groups are in the table's order.
+pub data Field { matches: List<Size>, near_misses: List<NearMiss> }
+
+pub type Standing = matches | near_miss(Size) | ruled_out
+
+// The table records this trait for the species, and the answer isn't among the recorded values.
+pub spec fn contradicts(species: Species, replies: [Reply], column: Int) -> Bool {
+  0 <= column < min(replies.size, species.cells.size)
+    and replies[column] is :chose(choice)
+    and species.cells[column].size > 0
+    and not species.cells[column].has(choice)
+}
+
+pub spec fn fits_all(species: Species, replies: [Reply]) -> Bool {
+  every column in 0..replies.size { not contradicts(species, replies, column) }
+}
+
+pub spec fn fits_all_but(species: Species, replies: [Reply], wrong: Int) -> Bool {
+  every column in 0..replies.size { column == wrong or not contradicts(species, replies, column) }
+}
+
+pub spec fn misses_only(species: Species, replies: [Reply], column: Int) -> Bool {
+  contradicts(species, replies, column) and fits_all_but(species, replies, column)
+}
+
+pub fn standing(species: Species, replies: [Reply]) -> Standing {
+  require replies.size == species.cells.size
+  claim (result is :matches) == fits_all(species, replies)
+  claim if result is :near_miss(column) { misses_only(species, replies, column) }
+  claim if result is :ruled_out {
+    every wrong in 0..replies.size { not fits_all_but(species, replies, wrong) }
+  }
+
+  var missed: Size? = none
+  for column, reply in replies {
+    invariant every done in 0..column { contradicts(species, replies, done) == (missed == done) }
+    invariant if missed is some(first) { first < column }
+
+    if reply is :chose(choice) and not allows(species.cells[column], choice) {
+      if missed is not none { return :ruled_out }
+      missed = column
+    }
+  }
+
+  if missed is some(column) { :near_miss(column) } else { :matches }
+}
+
+pub fn Field.of(key: Key, replies: [Reply]) -> Field {
+  require replies.size == key.traits.size
+
+  // The first group is exactly the species that no answer contradicts.
+  claim every row in result.matches {
+    row < key.species.size and fits_all(key.species[row], replies)
+  }
+
+  claim every row, species in key.species {
+    if fits_all(species, replies) { result.matches.has(row) }
+  }
+
+  // The second is exactly those that one answer contradicts, and it names that answer.
+  claim every miss in result.near_misses {
+    miss.row < key.species.size and misses_only(key.species[miss.row], replies, miss.column)
+  }
+
+  claim every row, species in key.species {
+    every column in 0..replies.size {
+      if misses_only(species, replies, column) { result.near_misses.has(NearMiss { row, column }) }
+    }
+  }
+
+  var matches = List<Size>(), near_misses = List<NearMiss>()
+  for row, species in key.species {
+    match standing(species, replies) {
+      :matches => matches.push(row)
+      :near_miss(column) => near_misses.push(NearMiss { row, column })
+      :ruled_out => {}
+    }
+  }
+
+  Field { matches, near_misses }
+}
+
+// Returns the rows of both groups, with the matches first.
+pub fn Field.rows(self) -> List<Size> { @matches + @near_misses.map(miss => miss.row) }
+
+// `specimen` has the choice that a real lichen shows for each trait. If it's of the species in
+// `row`, and every answer but one describes it truly, that species is still listed.
+pub proof fn one_wrong_answer_is_forgiven(
+  key: Key,
+  row: Size,
+  specimen: [Size],
+  replies: [Reply],
+  wrong: Size,
+) {
+  require row < key.species.size, specimen.size == key.traits.size, replies.size == key.traits.size
+  require every column, cell in key.species[row].cells {
+    cell.is_empty() or cell.has(specimen[column])
+  }
+
+  require every column, reply in replies {
+    if column != wrong and reply is :chose(choice) { choice == specimen[column] }
+  }
+
+  claim Field.of(key, replies).rows().has(row)
+}

@@ -1,0 +1,24 @@
+import ./samples { key_of, replies_of }
+
+fn field_of(rows: [Str], letters: Str) -> Field { Field.of(key_of(rows), replies_of(letters)) }
+
+test "every species matches until something is answered" {
+  expect field_of(["a a", "b c"], each("..", "ss")) == Field { matches: [0, 1], near_misses: [] }
+}
+
+test "one disagreement is named, and two rule a species out" {
+  field = field_of(["b b", "a b", "a a", "b a"], "aa")
+  expect field.matches == [2]
+  expect field.near_misses == [NearMiss { row: 1, column: 1 }, NearMiss { row: 3, column: 0 }]
+  expect field.rows() == [2, 1, 3]
+}
+
+test "a blank agrees with any answer" {
+  expect field_of(["- -"], each("aa", "bc", "cb")).matches == [0]
+  expect field_of(["- a"], "cc").near_misses == [NearMiss { row: 0, column: 1 }]
+}
+
+test "a variable species agrees with each of its values, and no other" {
+  expect field_of(["ac"], each("a", "c")).matches == [0]
+  expect field_of(["ac"], "b").matches.is_empty()
+}

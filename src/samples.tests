@@ -1,0 +1,31 @@
+// Small tables for the tests of other modules.
+import ./field { Reply }
+import ./key { Cell, Key, Species, Trait }
+
+// Builds a key from rows such as "a ab -", which have a word for each trait. Every trait has the
+// choices a, b and c, and a dash is a blank.
+pub fn key_of(rows: [Str]) -> Key {
+  var species = List<Species>()
+  for row, words in rows {
+    species.push(Species { name: "species {row}", cells: words.words().map(word => cell_of(word)) })
+  }
+
+  traits = List.filled_by(species[0].cells.size, column => Trait {
+    name: "trait {column}",
+    explanation: "Look at part {column}.",
+    choices: ["a", "b", "c"],
+  })
+
+  Key { traits, species }
+}
+
+fn cell_of(word: Str) -> Cell { word.bytes.filter(c => c != '-').map(c => Size(c - 'a')) }
+
+// Reads a letter for each trait: a choice, a dot if it's open, or s if it's skipped.
+pub fn replies_of(letters: Str) -> List<Reply> {
+  letters.bytes.map(letter => match letter {
+    '.' => Reply.open
+    's' => Reply.skipped
+    else => Reply.chose(Size(letter - 'a'))
+  })
+}
