@@ -1,0 +1,147 @@
+// Reads a key from CSV, as a spreadsheet saves it. README.md describes the format.
+import csv
+import unicode
+import ./key { Cell, Key, Species, Trait }
+
+pub type Problem =
+  | no_traits
+  | no_explanations
+  | no_species
+  | unnamed_trait(column: Int)
+  | repeated_trait(name: Text)
+  | unexplained_trait(name: Text)
+  | wrong_width(line: Int, found: Int, expected: Int)
+  | unnamed_species(line: Int)
+  | repeated_species(line: Int, name: Text)
+
+pub Problem is Shown {
+  fn text(self) -> LogLine {
+    match self {
+      :no_traits => "the first row should be Species, followed by the name of each trait"
+      :no_explanations => "the second row should be Explanation, followed by one for each trait"
+      :no_species => "the table has no species"
+      :unnamed_trait(column) => "column {column} has no name in the first row"
+      :repeated_trait(name) => "two columns are called {name}"
+      :unexplained_trait(name) => "the trait {name} has no explanation in the second row"
+      :wrong_width(line, found, expected) =>
+        "line {line}: expected {expected} cells as in the first row, but found {found}"
+      :unnamed_species(line) => "line {line}: the species has no name"
+      :repeated_species(line, name) => "line {line}: the species {name} is listed twice"
+    }
+  }
+}
+
+type Row { line: Int, cells: List<Text> }
+
+// Which of the file's columns hold traits, and which holds the notes.
+type Layout { traits: List<Size>, notes: Size? }
+
+// The values that one trait has had so far. Spellings that differ only in case are one choice.
+type Choices { names: List<Text> = [], positions: Map<Text, Size> = Map() }
+
+pub fn parse(text: Str) -> Key {
+  rows = read_rows(text)
+  header = rows.first() else fail Problem.no_traits
+  layout = layout_of(header, rows)
+  explanations = rows.get(1) else fail Problem.no_explanations
+  if unicode.name_key(explanations.cells[0]) is not "explanation" | "explanations" {
+    fail Problem.no_explanations
+  }
+
+  if layout.traits.first_where(at => explanations.cells[at].is_empty()) is some(at) {
+    fail Problem.unexplained_trait(header.cells[at])
+  }
+
+  var choices = List.filled(layout.traits.size, Choices {})
+  species = read_species(rows[2..], layout, edit choices)
+  var traits = List<Trait>()
+  for column, at in layout.traits {
+    traits.push(Trait {
+      name: header.cells[at],
+      explanation: explanations.cells[at],
+      choices: choices[column].names,
+    })
+  }
+
+  Key { traits, species }
+}
+
+// Returns the rows that have anything in them. A short row is refused and not padded, because a
+// missing comma would put its values under the wrong traits.
+fn read_rows(text: Str) -> List<Row> {
+  var reader = csv.reader(text, separator_of(text)), rows = List<Row>()
+  while reader.next() {
+    cells = reader.row.map(cell => unicode.words(cell).join(" "))
+    if cells.all(cell => cell.is_empty()) { continue }
+    if rows.first() is some(header) and cells.size != header.cells.size {
+      fail Problem.wrong_width(reader.line, cells.size, header.cells.size)
+    }
+
+    rows.push(Row { line: reader.line, cells })
+  }
+
+  rows
+}
+
+// The separator is whichever follows the table's first cell.
+fn separator_of(text: Str) -> csv.Separator {
+  match text.bytes.first_where(byte => byte is ',' | ';' | '\t') {
+    some(';') => ';'
+    some('\t') => '\t'
+    else => ','
+  }
+}
+
+fn layout_of(header: Row, rows: [Row]) -> Layout {
+  var layout = Layout { traits: [], notes: none }, seen = Set<Text>()
+  for at in 1..header.cells.size {
+    // Spreadsheets often save empty columns.
+    if rows.all(row => row.cells[at].is_empty()) { continue }
+
+    name = unicode.name_key(header.cells[at])
+    if name.is_empty() { fail Problem.unnamed_trait(at + 1) }
+    if not seen.add(name) { fail Problem.repeated_trait(header.cells[at]) }
+    if name == "notes" { layout.notes = at } else { layout.traits.push(at) }
+  }
+
+  if layout.traits.is_empty() { fail Problem.no_traits }
+  layout
+}
+
+fn read_species(rows: [Row], layout: Layout, edit choices: [Choices]) -> List<Species> {
+  if rows.is_empty() { fail Problem.no_species }
+
+  var species = List<Species>(), seen = Set<Text>()
+  for row in rows {
+    name = row.cells[0]
+    if name.is_empty() { fail Problem.unnamed_species(row.line) }
+    if not seen.add(unicode.name_key(name)) { fail Problem.repeated_species(row.line, name) }
+
+    var cells = List<Cell>()
+    for column, at in layout.traits { cells.push(choices[column].read_cell(row.cells[at])) }
+    notes = if layout.notes is some(at) { row.cells[at] } else { "" }
+    species.push(Species { name, notes, cells })
+  }
+
+  species
+}
+
+// A question mark means that the value isn't known, so the cell is blank even if it has others.
+fn Choices.read_cell(edit self, text: Str) -> Cell {
+  values = text.split('|').map(value => value.trim()).filter(value => not value.is_empty())
+  var listed = List<Size>()
+  for value in values {
+    if value != "?" { listed.push(@position_of(value)) }
+  }
+
+  if values.has("?") { return [] }
+  listed.sort()
+  listed.dedup()
+  listed
+}
+
+fn Choices.position_of(edit self, value: Str) -> Size {
+  position = @positions.get_or_insert(unicode.name_key(value), @names.size)
+  if position == @names.size { @names.push(value) }
+  position
+}

@@ -1,0 +1,72 @@
+const top = "Species,Color,Surface\nExplanation,When dry.,What it grows on.\n"
+
+fn cells_of(rows: Str) -> List<List<Cell>> { parse("{top}{rows}").species.map(one => one.cells) }
+
+test "a table is read with its explanations and notes" {
+  text = "Species,Color,Notes,Surface\nExplanation,\"Dry,\n in daylight.\",,Under it.\n"
+    + "One,gray,Common.,bark\nTwo,orange|gray,,\n"
+  expect parse(text) == Key {
+    traits: [
+      Trait { name: "Color", explanation: "Dry, in daylight.", choices: ["gray", "orange"] },
+      Trait { name: "Surface", explanation: "Under it.", choices: ["bark"] },
+    ],
+    species: [
+      Species { name: "One", notes: "Common.", cells: [[0], [0]] },
+      Species { name: "Two", cells: [[0, 1], []] },
+    ],
+  }
+}
+
+test "case, spaces and repeats don't make a new choice" {
+  key = parse("{top}One,Pale gray,bark\nTwo, pale\u{a0} GRAY | pale gray ,Bark\n")
+  expect key.traits[0].choices == ["Pale gray"] and key.species[1].cells == [[0], [0]]
+}
+
+test "spaces and question marks are blanks" {
+  expect cells_of("One,{each("", " ", "\u{a0}", "?", "|", "gray|?")},bark") == [[[], [0]]]
+}
+
+test "the results of spot tests stay apart" {
+  expect parse("{top}One,K+,-\nTwo,K-,+\n").traits.map(one => one.choices)
+    == [["K+", "K-"], ["-", "+"]]
+}
+
+test "what a spreadsheet adds is ignored" {
+  plain = "{top}One,gray|green,bark\n"
+  saved = "\u{feff}{plain},,\n".replace("\n", ",\r\n").replace(",", each(",", ";", "\t"))
+  expect parse(saved) == parse(plain)
+}
+
+test "a table that could be misread is refused" {
+  expect parse(each("", "Species\nExplanation\nOne", "Species,Notes")) fails Problem.no_traits
+  expect parse(each("Species,Color", "Species,Color\nOne,gray")) fails Problem.no_explanations
+  expect parse(top) fails Problem.no_species
+  expect parse("Species,,Color\nExplanation,a,b") fails Problem.unnamed_trait(2)
+  expect parse("Species,Color,color") fails Problem.repeated_trait("color")
+  expect parse("Species,Color\nExplanation,\nOne,gray") fails Problem.unexplained_trait("Color")
+  expect parse("{top}\nOne,bark") fails Problem.wrong_width(4, 2, 3)
+  expect parse("{top}One,gray,green,bark") fails Problem.wrong_width(3, 4, 3)
+  expect parse("{top},gray,bark") fails Problem.unnamed_species(3)
+  expect parse("{top}One,,\none,,") fails Problem.repeated_species(4, "one")
+  expect parse("{top}\"One,,") fails csv.ParseError { kind: :unclosed_quote, .. }
+}
+
+type Color = gray | orange | green
+
+test "each cell reads back as the values that were written in it" (written: List<List<Color>>) {
+  var rows = "Blank,,\n"
+  for row, colors in written {
+    rows.add("S{row},{colors.map(color => color.name).join("|")},\n")
+  }
+
+  key = parse("{top}{rows}")
+  for row, colors in written {
+    found = key.species[row + 1].cells[0].map(choice => key.traits[0].choices[choice])
+    expect Set.of(found) == Set.of(colors.map(color => "{color.name}"))
+  }
+}
+
+test "no text causes a panic" (text: Text) {
+  _ = parse(text) catch _ {}
+  _ = parse("{top}{text}") catch _ {}
+}
