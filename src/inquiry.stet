@@ -1,0 +1,104 @@
+// One specimen's replies so far, and what follows from them.
+import ./advice { Advice }
+import ./field { Field, Reply }
+import ./key { Key }
+
+// The replies as they were before a change, and the trait that the change was about.
+type Earlier { replies: List<Reply>, column: Size }
+
+pub type Inquiry {
+  pub readonly key: Frozen<Key>,
+  pub readonly replies: List<Reply>,
+  pub readonly field: Field,
+  pub readonly advice: Advice,
+  history: List<Earlier>,
+}
+  claim @replies.size == @key.traits.size
+  claim every earlier in @history { earlier.replies.size == @key.traits.size }
+
+  // The result depends on the table and the present replies alone, and not on how they came about.
+  claim @field == Field.of(@key.value, @replies)
+  claim @advice == Advice.of(@key.value, @replies, @field)
+
+pub fn Inquiry.new(take key: Key) -> Inquiry {
+  claim result.key.value == old key and result.replies.all(reply => reply is :open)
+
+  replies = List.filled(key.traits.size, Reply.open)
+  with_replies(Frozen.of(key), replies, [])
+}
+
+fn with_replies(
+  take key: Frozen<Key>,
+  take replies: List<Reply>,
+  take history: List<Earlier>,
+) -> Inquiry {
+  require replies.size == key.traits.size
+  proved require every earlier in history { earlier.replies.size == key.traits.size }
+
+  field = Field.of(key.value, replies)
+  advice = Advice.of(key.value, replies, field)
+  Inquiry { key, replies, field, advice, history }
+}
+
+// Answers or skips a question, or takes it back if the reply is `:open`.
+pub fn Inquiry.reply(edit self, column: Size, reply: Reply) {
+  require column < @replies.size
+  claim @key == old @key
+  claim every other in 0..@replies.size {
+    @replies[other] == if other == column { reply } else { (old @replies)[other] }
+  }
+
+  var replies = @replies
+  replies[column] = reply
+  @change_to(replies, column)
+}
+
+// Clears every reply, in one step that can be undone.
+pub fn Inquiry.start_over(edit self) {
+  claim @key == old @key and @replies.all(reply => reply is :open)
+
+  @change_to(List.filled(@replies.size, Reply.open), 0)
+}
+
+fn Inquiry.change_to(edit self, take replies: List<Reply>, column: Size) {
+  require replies.size == @replies.size
+
+  if replies == @replies { return }
+  var history = @history
+  history.push(Earlier { replies: @replies, column })
+  self = with_replies(@key, replies, history)
+}
+
+// Takes back the latest change. Returns the trait that it was about, or none if there wasn't one.
+pub fn Inquiry.undo(edit self) -> Size? {
+  var history = @history
+  earlier = try history.pop()
+  self = with_replies(@key, earlier.replies, history)
+  earlier.column
+}
+
+pub fn Inquiry.has_same_result(self, other: Inquiry) -> Bool {
+  @replies == other.replies and @field == other.field and @advice == other.advice
+}
+
+// Two questions can be answered in either order, and so any number can.
+pub fn order_is_ignored(start: Inquiry, a: (Size, Reply), b: (Size, Reply)) -> Bool {
+  require a.0 < start.replies.size, b.0 < start.replies.size, a.0 != b.0
+  claim result
+
+  var one = copy start, other = copy start
+  one.reply(a.0, a.1)
+  one.reply(b.0, b.1)
+  other.reply(b.0, b.1)
+  other.reply(a.0, a.1)
+  one.has_same_result(other)
+}
+
+pub fn undo_leaves_no_trace(start: Inquiry, column: Size, reply: Reply) -> Bool {
+  require column < start.replies.size, start.replies[column] != reply
+  claim result
+
+  var changed = copy start
+  changed.reply(column, reply)
+  changed.undo() == column and changed.has_same_result(start) and changed.history == start.history
+}
