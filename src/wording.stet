@@ -1,0 +1,80 @@
+// Puts the state of an inquiry into words.
+import ./advice
+import ./field { NearMiss, Reply }
+import ./inquiry { Inquiry }
+import ./key { Key }
+
+pub fn reply(key: Key, column: Size, given: Reply) -> Text {
+  match given {
+    :open => ""
+    :skipped => "skipped"
+    :chose(choice) => key.traits[column].choices[choice]
+  }
+}
+
+pub fn cell(key: Key, row: Size, column: Size) -> Text {
+  listed = key.species[row].cells[column]
+  if listed.is_empty() { return "not recorded" }
+  listed.map(choice => key.traits[column].choices[choice]).join(" or ")
+}
+
+pub fn disagreement(inquiry: Inquiry, miss: NearMiss) -> Text {
+  key = inquiry.key.value
+  said = reply(key, miss.column, inquiry.replies[miss.column])
+  "{key.traits[miss.column].name}: {cell(key, miss.row, miss.column)} (you said {said})"
+}
+
+pub fn matches(count: Int) -> Text { count.with_noun("match", "matches") }
+pub fn near_misses(count: Int) -> Text { count.with_noun("near miss", "near misses") }
+
+// Says where things stand, and what to do next.
+pub fn summary(inquiry: Inquiry) -> Text {
+  key = inquiry.key.value
+  found = inquiry.field.matches
+  match inquiry.advice {
+    :narrow(column) => {
+      left = advice.expected_left(key, found, column).to_fixed(1)
+      "Suggested: {key.traits[column].name}. It should leave about {left} of {matches(found.size)}."
+    }
+    :double_check(column) => {
+      why = if found.is_empty() {
+        "to narrow the near misses"
+      } else {
+        "in case an answer is wrong"
+      }
+
+      "{verdict(inquiry)}{skipped_hint(inquiry)} Suggested: {key.traits[column].name}, {why}."
+    }
+    :exhausted => "{verdict(inquiry)}{dead_end(inquiry)}{skipped_hint(inquiry)}"
+  }
+}
+
+// For when no open question can separate the matches.
+fn verdict(inquiry: Inquiry) -> Text {
+  match inquiry.field.matches {
+    [] => "No species matches every answer."
+    [row] => "One match: {inquiry.key.species[row].name}."
+    else => "Nothing left can separate these {matches(inquiry.field.matches.size)}."
+  }
+}
+
+// For when no open question can separate anything, so that the verdict is all there is.
+fn dead_end(inquiry: Inquiry) -> Text {
+  misses = inquiry.field.near_misses.size
+  match (inquiry.field.matches.size, misses) {
+    (0, 0) => " Take one back, or the lichen may not be in this table."
+    (0, 1) => " One near miss remains."
+    (0, _) => " Nothing left can separate the {near_misses(misses)}."
+    (1, 0) => " No other species remains."
+    (1, _) => " Nothing left can separate it from the {near_misses(misses)}."
+    else => ""
+  }
+}
+
+fn skipped_hint(inquiry: Inquiry) -> Text {
+  key = inquiry.key.value
+  rows = if inquiry.field.matches.size > 1 { inquiry.field.matches } else { inquiry.field.rows() }
+  useful = advice.separating(key, inquiry.replies, rows, :skipped)
+  if useful.is_empty() { return "" }
+  " What you skipped could help: {useful.map(column => key.traits[column].name).join(", ")}."
+}
