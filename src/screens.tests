@@ -1,0 +1,30 @@
+// Runs the view with no terminal, for the tests of each screen.
+import extra/term_ui as ui
+import extra/tui { Frame }
+import ./app { App }
+import ./key_file
+import ./look
+import ./practice
+import ./view
+
+pub const up = "\x1b[A"
+pub const down = "\x1b[B"
+
+pub fn practice_app() -> App { App.new(practice.key(), :practice) }
+
+pub fn app_for(table_text: Str) -> App {
+  App.new(key_file.parse(table_text) catch e { panic("{e}") }, :file("mine.csv"))
+}
+
+pub fn render(edit session: ui.Session, edit app: App) -> Frame {
+  session.render((edit provider) => with ui.View = edit provider { view.show(edit app) })
+}
+
+// Returns the screen of an ordinary terminal after these keys are typed.
+pub fn frame_after(edit app: App, keys: Str) -> Frame {
+  var session = ui.Session.new((80, 24), look.theme)
+  session.send_keys(keys)
+  render(edit session, edit app)
+}
+
+pub fn screen_after(take app: App, keys: Str) -> Text { frame_after(edit app, keys).text() }
