@@ -1,18 +1,23 @@
-// lichen-key
+// lichen-key [TABLE]
 //
 // Identifies a lichen from its traits.
 import cli
+import csv
 import io
 import screen_io { ScreenIo }
 import terminal
 import extra/term_ui as ui
 import ./app { App }
+import ./key_file
 import ./look
 import ./practice
 import ./view
 
-// Identifies a lichen from its traits.
-data Options is cli.Cli {}
+// Identifies a lichen from its traits. TABLE is a CSV file of species and traits. Without one, you
+// practice on an invented set.
+data Options { file: cli.File? }
+
+Options is cli.Cli { file as "TABLE" }
 
 // How long the program has to finish after a signal such as SIGTERM.
 const time_to_stop = 5s
@@ -32,9 +37,23 @@ fn run_on_screen(edit app: App) -> ui.Ending {
   ending
 }
 
+fn open(file: cli.File?) -> App {
+  path = file?.path() else return App.new(practice.key(), :practice)
+  App.new(key_file.parse(io.read_text(path)), :file(path.display()))
+}
+
 fn main() -> u8 {
-  _ = cli.read<Options>("lichen-key") catch e { return cli.report(e) }
-  var app = App.new(practice.key(), :practice)
+  options = cli.read<Options>("lichen-key") catch e { return cli.report(e) }
+  var app = open(options.file) catch e {
+    return match e {
+      io.Error { reason: :not_utf8, .. } =>
+        io.report(1, "lichen-key: the table isn't UTF-8 text. Save it as CSV in UTF-8")
+      io.Error(problem) => io.report(1, "lichen-key: {problem}")
+      csv.ParseError(problem) => io.report(1, "lichen-key: {problem}")
+      key_file.Problem(problem) => io.report(1, "lichen-key: {problem}")
+    }
+  }
+
   ending = run_on_screen(edit app) catch e {
     return io.report(1, "lichen-key: can't use the terminal: {e}")
   }

@@ -1,14 +1,24 @@
 // These tests run the real main on a fake terminal. Time is simulated, so waiting takes no time.
 import sockets { FakeSignals }
-import system { FakeEnv, FakeLog, FakeStdin, FakeStdout }
+import system { FakeDisk, FakeEnv, FakeLog, FakeStdin, FakeStdout }
 import unix { FakeTerminal }
+import extra/tui
 
 with Env = FakeEnv.new(),
+  Fs, Disk = FakeDisk.new(),
   Log = FakeLog.new(),
   Signals = FakeSignals.new(),
   Stdin = FakeStdin { input: [], stays_open: true },
   Stdout, Console = FakeStdout.new(),
   Terminal = FakeTerminal.new()
+
+// Only the cells that change are sent, so this plays the output on an emulator, up to where the
+// program leaves the full screen.
+fn last_screen() -> Text {
+  var pane = tui.Pane.new(80, 24, 0)
+  _ = pane.push(Stdout.out.cut_bytes("\x1b[?1049l").0)
+  pane.frame(0).text()
+}
 
 test "q quits, and the terminal is put back" {
   // If the q were lost, the program would rightly keep running.
@@ -35,4 +45,32 @@ test "the terminal is put back after SIGTERM" {
 test "it says so if there's no terminal" {
   Terminal.attached = false
   expect main() == 1 and Log.lines.any(line => line.contains("can't use the terminal"))
+}
+
+test "a user's table is opened under its own name" {
+  run_as_written()
+  Env.arguments = ["mine.csv"]
+  Fs.files["mine.csv"] = copy "Species,Color\nExplanation,When dry.\nA,gray\nB,orange\n".bytes
+  Stdin.after(1s, "2")
+  Stdin.after(2s, "q")
+  expect main() == 0
+  expect last_screen().contains("Lichen key: mine.csv") and last_screen().contains("One match: B.")
+  expect not Stdout.out.contains("PRACTICE")
+}
+
+test "a table that can't be used is reported before the screen is taken" {
+  run_as_written()
+  Fs.files["short.csv"] = copy "Species,Color\nExplanation,When dry.\nA\n".bytes
+  Fs.files["quote.csv"] = copy "Species,\"Color".bytes
+  Fs.files["latin.csv"] = [0xe9]
+  (name, message) = each(
+    ("short.csv", "line 3: expected 2 cells"),
+    ("quote.csv", "line 1"),
+    ("latin.csv", "Save it as CSV in UTF-8"),
+    ("missing.csv", "no such file"),
+  )
+
+  Env.arguments = [name]
+  expect main() == 1 and Stdout.out.is_empty()
+  expect Log.lines.any(line => line.contains(message))
 }
