@@ -1,0 +1,62 @@
+// Compares two species, trait by trait.
+import ./field { Standing, standing }
+import ./inquiry { Inquiry }
+import ./key { Key }
+
+// How two cells compare, with the most telling first.
+pub table Contrast | mark: Str {
+  apart            | "≠"
+  overlapping      | "~"
+  unknown          | "?"
+  same             | "="
+}
+
+pub fn contrast(a: [Size], b: [Size]) -> Contrast {
+  // A blank never tells two species apart, and nor does a trait in which they share a value.
+  claim (result is :apart)
+    == (a.size > 0 and b.size > 0 and every choice in a { not b.has(choice) })
+
+  if a.is_empty() or b.is_empty() { return :unknown }
+  if not a.any(choice => b.has(choice)) { return :apart }
+  if a == b { :same } else { :overlapping }
+}
+
+// Returns each trait's column with its contrast, the most telling first.
+pub fn contrasts(key: Key, one: Size, other: Size) -> List<(Size, Contrast)> {
+  var found = List<(Size, Contrast)>()
+  for column, cell in key.species[one].cells {
+    found.push((column, contrast(cell, key.species[other].cells[column])))
+  }
+
+  found.sort_by_int(pair => Int(pair.1))
+  found
+}
+
+pub fn traits_apart(key: Key, one: Size, other: Size) -> Int {
+  var count = 0
+  for column, cell in key.species[one].cells {
+    if contrast(cell, key.species[other].cells[column]) is :apart { count += 1 }
+  }
+
+  count
+}
+
+// Returns every other species: the matches, then the near misses and then those ruled out, each
+// with the most alike first.
+pub fn of(inquiry: Inquiry, row: Size) -> List<Size> {
+  var ranked = List<(Int, Int, Size)>()
+  for other, species in inquiry.key.species {
+    if other == row { continue }
+    group = group_order(standing(species, inquiry.replies))
+    ranked.push((group, traits_apart(inquiry.key.value, row, other), other))
+  }
+
+  ranked.sort()
+  ranked.map(entry => entry.2)
+}
+
+table group_order(place: Standing) -> Int {
+  :matches      => 0
+  :near_miss(_) => 1
+  :ruled_out    => 2
+}

@@ -1,0 +1,17 @@
+import ./samples { key_of }
+
+test "the traits that tell two species apart come first" {
+  key = key_of(["a - ab a -", "a b bc bc -"])
+  expect contrasts(key, 0, 1)
+    == [(3, :apart), (2, :overlapping), (1, :unknown), (4, :unknown), (0, :same)]
+  expect traits_apart(key, 0, 1) == 1
+}
+
+test "species that remain come before closer ones that don't" {
+  var inquiry =
+    Inquiry.new(key_of(["b b a a a", "b a a a a", "a a b b b", "a a a a a", "a a a b -"]))
+  expect of(inquiry, 3) == [1, 4, 0, 2]
+  inquiry.reply(0, :chose(0))
+  inquiry.reply(1, :chose(0))
+  expect of(inquiry, 3) == [4, 2, 1, 0]
+}
