@@ -2,6 +2,7 @@
 import ./field { Reply }
 import ./inquiry { Inquiry }
 import ./key { Key, Trait }
+import ./lookalikes
 import ./wording
 
 // The keys 1 to 9 answer, so a trait's choices are offered nine at a time.
@@ -9,9 +10,15 @@ pub const choices_per_page = 9
 
 pub type Source = practice | file(name: Text)
 
+// The species in `row` is set beside the one in `others[at]`.
+pub data Comparison { row: Size, others: List<Size>, at: Size = 0 } where at < others.size
+
+pub type Screen = key | comparison(Comparison)
+
 pub type App {
   pub readonly source: Source,
   pub readonly inquiry: Inquiry,
+  pub readonly screen: Screen = :key,
   pub readonly summary: Text = "",
   pub readonly column: Size = 0,        // the question that's being asked
   pub readonly first_choice: Size = 0,  // the choice that the key 1 stands for
@@ -71,6 +78,21 @@ pub fn App.start_over(edit self) {
   @inquiry.start_over()
   @move_on()
 }
+
+// Sets the species under the cursor beside its closest lookalike, if there are two to compare.
+pub fn App.compare(edit self) {
+  row = @inquiry.field.rows().get(@species_cursor) else return
+  others = lookalikes.of(@inquiry, row)
+  if not others.is_empty() { @screen = :comparison(Comparison { row, others }) }
+}
+
+pub fn App.step_lookalike(edit self, step: Int) {
+  if edit @screen is :comparison(shown) {
+    shown.at = (shown.at + step).floor_mod(shown.others.size)
+  }
+}
+
+pub fn App.go_back(edit self) { @screen = :key }
 
 fn App.reply(edit self, given: Reply) {
   @inquiry.reply(@column, given)

@@ -21,3 +21,5 @@ pub fn keys(entries: [(Str, Str)]) {
 
   ui.styled_text(runs)
 }
+
+pub fn footer(entries: [(Str, Str)]) { ui.column(padding: (1, 0), () => keys(entries)) }

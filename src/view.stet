@@ -2,6 +2,7 @@
 import extra/term_ui as ui
 import extra/tui { Style }
 import ./app { App, Source, choices_per_page }
+import ./comparison_view
 import ./inquiry { Inquiry }
 import ./look
 import ./wording
@@ -9,7 +10,11 @@ import ./wording
 // This runs again after every key, so the state changes only inside handlers.
 pub fn show(edit app: App) {
   title(app.source)
-  key_screen(edit app)
+  match app.screen {
+    :key => key_screen(edit app)
+    :comparison(comparison) => comparison_view.show(edit app, comparison)
+  }
+
   if ui.is_pressed(:char('q')) { ui.quit() }
 }
 
@@ -33,20 +38,22 @@ fn key_screen(edit app: App) {
 
   indented(1, app.summary, look.strong)
   question(edit app)
-  ui.column(padding: (1, 0), () => look.keys([
+  look.footer([
     ("↑↓", "move"),
     ("s", "skip"),
     ("u", "undo"),
     ("x", "clear"),
     ("n", "suggested"),
+    ("c", "compare"),
     ("q", "quit"),
-  ]))
+  ])
 
   if ui.is_pressed(:char('s')) { app.skip() }
   if ui.is_pressed(:char('u')) or ui.is_pressed(:backspace) { app.undo() }
   if ui.is_pressed(:char('x')) or ui.is_pressed(:delete) { app.clear() }
   if ui.is_pressed(:char('n')) { app.ask_suggested() }
   if ui.is_pressed(:char('r')) { app.start_over() }
+  if ui.is_pressed(:char('c')) or ui.is_pressed(:enter) { app.compare() }
 }
 
 fn traits(edit app: App) {

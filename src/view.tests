@@ -14,7 +14,7 @@ fn after(keys: Str) -> Text { screen_after(app_for(small), keys) }
 test "the screen has traits on the left, species on the right, and the suggested question" {
   var app = app_for(small), session = ui.Session.new((72, 16))
   session.send_keys("2")
-  expect render(edit session, edit app).text() == """
+  expect render(edit session, edit app).text().replace("\u{a0}", " ") == """
      Lichen key: mine.csv
     ╭ Traits ────────────────────╮╭ Species: 2 matches, 2 near misses ─────╮
     │  Surface                   ││ Beta                                   │
@@ -28,9 +28,9 @@ test "the screen has traits on the left, species on the right, and the suggested
      Suggested: Form. It should leave about 1.0 of 2 matches.
     ╭ Form ────────────────────────────────────────────────────────────────╮
     │ Whether it lifts off.                                                │
-    │ 1 leafy  2 crusty                                                    │
+    │ 1 leafy  2 crusty                                                    │
     ╰──────────────────────────────────────────────────────────────────────╯
-     ↑↓ move  s skip  u undo  x clear  n suggested  q quit
+     ↑↓ move  s skip  u undo  x clear  n suggested  c compare  q quit
     """
 }
 

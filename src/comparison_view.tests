@@ -1,0 +1,51 @@
+import ./screens { app_for, down, practice_app, screen_after }
+
+const right = "\x1b[C"
+const left = "\x1b[D"
+
+const small = """
+  Species,Surface,Color,Form,Notes
+  Explanation,What it grows on.,The color when dry.,Whether it lifts off.,
+  Alpha,bark,gray,leafy,
+  Beta,bark,orange,crusty,Smells of oats.
+  Gamma,rock,green,crusty,
+  Delta,,orange|yellow,leafy,
+  """
+
+// Returns the screen with the spaces between columns closed up.
+fn after(keys: Str) -> Text { screen_after(app_for(small), keys).words().list().join(" ") }
+
+test "the first match is set beside its closest lookalike, with the differences first" {
+  expect after("2c").contains("Lookalike 1 of 3")
+  expect after("2c").contains("1 trait tells these two apart. │ │ Beta Delta You said")
+  expect after("2c").contains(
+    "≠ Form crusty leafy │ │ ~ Color orange orange or yellow orange │ │ "
+      + "? Surface bark not recorded │ │ Beta: Smells of oats."
+  )
+}
+
+test "the arrows go round the other species" {
+  expect after("2c{right}").contains("Beta Alpha You said │ │ a match a near miss")
+  expect after("2c{left}").contains("Beta Gamma")
+    and after("2c{right}{right}{right}") == after("2c")
+}
+
+test "any species that remains can be compared" {
+  expect after("2\t{down}{down}\r").contains("Alpha Delta You said")
+}
+
+test "comparing changes no answer" { expect after("2c1sxc") == after("2") }
+
+test "twins are said to be twins" {
+  expect screen_after(app_for("Species,Color\nExplanation,Dry.\nA,gray\nB,gray"), "c")
+    .contains("No trait in this table is sure to tell these two apart.")
+}
+
+test "a table's only species has no lookalike" {
+  expect screen_after(app_for("Species,Color\nExplanation,Dry.\nA,gray"), "c").contains("Traits")
+}
+
+test "the practice set is labeled here too" {
+  screen = screen_after(practice_app(), "c")
+  expect screen.starts_with(" INVENTED PRACTICE SET") and screen.contains("Lookalike 1 of 23")
+}
