@@ -13,7 +13,7 @@ pub type Source = practice | file(name: Text)
 // The species in `row` is set beside the one in `others[at]`.
 pub data Comparison { row: Size, others: List<Size>, at: Size = 0 } where at < others.size
 
-pub type Screen = key | comparison(Comparison)
+pub type Screen = key | comparison(Comparison) | explanation | help
 
 pub type App {
   pub readonly source: Source,
@@ -92,6 +92,8 @@ pub fn App.step_lookalike(edit self, step: Int) {
   }
 }
 
+pub fn App.explain(edit self) { @screen = :explanation }
+pub fn App.show_help(edit self) { @screen = :help }
 pub fn App.go_back(edit self) { @screen = :key }
 
 fn App.reply(edit self, given: Reply) {

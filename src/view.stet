@@ -3,9 +3,13 @@ import extra/term_ui as ui
 import extra/tui { Style }
 import ./app { App, Source, choices_per_page }
 import ./comparison_view
+import ./help_view
 import ./inquiry { Inquiry }
 import ./look
 import ./wording
+
+// A longer explanation would crowd out the species, so the rest is on a page of its own.
+const max_explanation_rows = 4
 
 // This runs again after every key, so the state changes only inside handlers.
 pub fn show(edit app: App) {
@@ -13,6 +17,8 @@ pub fn show(edit app: App) {
   match app.screen {
     :key => key_screen(edit app)
     :comparison(comparison) => comparison_view.show(edit app, comparison)
+    :explanation => help_view.explanation(edit app)
+    :help => help_view.help(edit app)
   }
 
   if ui.is_pressed(:char('q')) { ui.quit() }
@@ -42,9 +48,10 @@ fn key_screen(edit app: App) {
     ("↑↓", "move"),
     ("s", "skip"),
     ("u", "undo"),
-    ("x", "clear"),
     ("n", "suggested"),
+    ("e", "explain"),
     ("c", "compare"),
+    ("?", "help"),
     ("q", "quit"),
   ])
 
@@ -54,6 +61,8 @@ fn key_screen(edit app: App) {
   if ui.is_pressed(:char('n')) { app.ask_suggested() }
   if ui.is_pressed(:char('r')) { app.start_over() }
   if ui.is_pressed(:char('c')) or ui.is_pressed(:enter) { app.compare() }
+  if ui.is_pressed(:char('e')) { app.explain() }
+  if ui.is_pressed(:char('?')) { app.show_help() }
 }
 
 fn traits(edit app: App) {
@@ -120,7 +129,7 @@ fn question(edit app: App) {
     if said.is_empty() { asked.name } else { "{asked.name}: {said}" },
     padding: (1, 0),
     () => {
-      ui.text(asked.explanation)
+      ui.column(height: :at_most(max_explanation_rows), () => ui.text(asked.explanation))
       choices(app, has_more)
     },
   )

@@ -12,7 +12,7 @@ const small = """
 fn after(keys: Str) -> Text { screen_after(app_for(small), keys) }
 
 test "the screen has traits on the left, species on the right, and the suggested question" {
-  var app = app_for(small), session = ui.Session.new((72, 16))
+  var app = app_for(small), session = ui.Session.new((72, 17))
   session.send_keys("2")
   expect render(edit session, edit app).text().replace("\u{a0}", " ") == """
      Lichen key: mine.csv
@@ -30,7 +30,8 @@ test "the screen has traits on the left, species on the right, and the suggested
     │ Whether it lifts off.                                                │
     │ 1 leafy  2 crusty                                                    │
     ╰──────────────────────────────────────────────────────────────────────╯
-     ↑↓ move  s skip  u undo  x clear  n suggested  c compare  q quit
+     ↑↓ move  s skip  u undo  n suggested  e explain  c compare  ? help
+     q quit
     """
 }
 
