@@ -4,6 +4,9 @@ import ./field { NearMiss, Reply }
 import ./inquiry { Inquiry }
 import ./key { Key }
 
+// How many skipped traits the summary names. A longer list would push the species off the screen.
+const max_named = 3
+
 pub fn reply(key: Key, column: Size, given: Reply) -> Text {
   match given {
     :open => ""
@@ -76,5 +79,8 @@ fn skipped_hint(inquiry: Inquiry) -> Text {
   rows = if inquiry.field.matches.size > 1 { inquiry.field.matches } else { inquiry.field.rows() }
   useful = advice.separating(key, inquiry.replies, rows, :skipped)
   if useful.is_empty() { return "" }
-  " What you skipped could help: {useful.map(column => key.traits[column].name).join(", ")}."
+
+  var names = useful.first_items(max_named).map(column => key.traits[column].name).join(", ")
+  if useful.size > max_named { names.add(" and {useful.size - max_named} more") }
+  " What you skipped could help: {names}."
 }

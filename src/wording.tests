@@ -44,3 +44,7 @@ test "a skipped question is mentioned only if it could help" {
   expect summary_of(["a a a", "a b a"], "ss.")
     == "Nothing left can separate these 2 matches. What you skipped could help: trait 1."
 }
+
+test "a long list of skipped questions is cut short" {
+  expect summary_of(["a a a a a", "b b b b b"], "sssss").ends_with("trait 1, trait 2 and 2 more.")
+}
