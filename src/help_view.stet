@@ -23,8 +23,9 @@ pub fn help(edit app: App) {
     ui.text(
       "Start with whatever is easiest to see. A match agrees with every answer. A near miss "
         + "disagrees with just one, and stays in the dim group in case that answer is wrong. A "
-        + "trait that the table leaves blank never counts against a species.\n"
+        + "trait that the table leaves blank never counts against a species."
     )
+    ui.label("")
     for (pressed, meaning) in keys {
       ui.row(() => {
         ui.label(pressed, style: look.accent, width: :fixed(14))
@@ -32,7 +33,8 @@ pub fn help(edit app: App) {
       })
     }
 
-    ui.text("\nTo use your own table, give its CSV file's name when you start the program.")
+    ui.label("")
+    ui.text("To use your own table, give its CSV file's name when you start the program.")
   })
 }
 

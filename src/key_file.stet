@@ -24,7 +24,7 @@ pub Problem is Shown {
       :repeated_trait(name) => "two columns are called {name}"
       :unexplained_trait(name) => "the trait {name} has no explanation in the second row"
       :wrong_width(line, found, expected) =>
-        "line {line}: expected {expected} cells as in the first row, but found {found}"
+        "line {line}: the number of cells is {found}, but the first row has {expected}"
       :unnamed_species(line) => "line {line}: the species has no name"
       :repeated_species(line, name) => "line {line}: the species {name} is listed twice"
     }

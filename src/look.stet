@@ -11,12 +11,15 @@ pub const warning = Style { color: :yellow, bold: true, reverse: true }
 // A list without the focus marks nothing, so that no species looks more likely than another.
 pub const theme = ui.Theme { inactive_selection: Style {} }
 
-// Shows each key beside what it does. A line breaks only between entries, where it can.
+const max_unbroken = 30
+
+// Shows each key beside what it does. No-break spaces keep a short entry on one line.
 pub fn keys(entries: [(Str, Str)]) {
   var runs = List<Run>()
   for (pressed, meaning) in entries {
     runs.push(Run { text: pressed, style: accent })
-    runs.push(Run { text: "\u{a0}{meaning.replace(" ", "\u{a0}")}  " })
+    space = if meaning.char_count() <= max_unbroken { "\u{a0}" } else { " " }
+    runs.push(Run { text: "\u{a0}{meaning.replace(" ", space)}  " })
   }
 
   ui.styled_text(runs)

@@ -64,7 +64,7 @@ test "a table that can't be used is reported before the screen is taken" {
   Fs.files["quote.csv"] = copy "Species,\"Color".bytes
   Fs.files["latin.csv"] = [0xe9]
   (name, message) = each(
-    ("short.csv", "line 3: expected 2 cells"),
+    ("short.csv", "line 3: the number of cells is 1, but the first row has 2"),
     ("quote.csv", "line 1"),
     ("latin.csv", "Save it as CSV in UTF-8"),
     ("missing.csv", "no such file"),

@@ -101,3 +101,8 @@ test "a screen of any size can be drawn" (columns: u8, rows: u8) {
   session.send_keys("2")
   expect render(edit session, edit app).rows == rows
 }
+
+test "a long choice wraps between its words" {
+  app = app_for("Species,Rim\nExplanation,The edge.\nA,{"crinkled ".repeat(12)}\nB,flat")
+  expect screen_after(app, "").count("crinkled") == 12
+}
