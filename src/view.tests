@@ -106,3 +106,25 @@ test "a long choice wraps between its words" {
   app = app_for("Species,Rim\nExplanation,The edge.\nA,{"crinkled ".repeat(12)}\nB,flat")
   expect screen_after(app, "").count("crinkled") == 12
 }
+
+test "the screen lists just the species that remain, and names each disagreement" (
+  digits: [u8; 4],
+) {
+  var app = practice_app(), session = ui.Session.new((160, 80))
+  for digit in digits { session.send_keys("{digit % 3 + 1}") }
+  screen = render(edit session, edit app).text()
+  right_side = screen.lines().filter_map(line => line.cut_text("││").1).join("\n")
+  field = app.inquiry.field
+  for row, one in app.inquiry.key.species {
+    expect right_side.contains(" {one.name}") == field.rows().has(row)
+  }
+
+  for miss in field.near_misses {
+    expect right_side.contains(wording.disagreement(app.inquiry, miss))
+  }
+}
+
+test "control characters in a table don't reach the terminal" {
+  app = app_for("Species,Co\x1b[31mlor\nExplanation,Ring\x07.\nA\x1b[2J,\x1b]0;x\nB,pink")
+  expect screen_after(app, each("", "2", "c", "e")).bytes.all(byte => byte >= ' ' or byte == '\n')
+}

@@ -1,8 +1,10 @@
 // Types into the built program, PROGRAM, on a terminal of its own, and checks what it draws.
 //
-// Keep this to starting, a key or two and quitting. Test whole screens with a ui.Session.
+// It runs on the practice set, and then on a table with about as many species as there are lichens.
 import exec
+import io
 import net
+import random
 import settings
 import tasks
 import extra/tui
@@ -15,8 +17,8 @@ fn wait_for(terminal: net.Conn, edit screen: tui.Pane, text: Str) {
   }
 }
 
-fn main() {
-  program = settings.program("PROGRAM") else panic("PROGRAM isn't set")
+// Starts the program, and for each step types the keys and waits for the text. Then it quits.
+fn play(command: Command, steps: [(Str, Str)]) {
   options = exec.Start {
     input: :terminal,
     output: :terminal,
@@ -25,16 +27,47 @@ fn main() {
     input_permit: exec.any_input(),
   }
 
-  // To pass arguments, write "{program} ARG" in place of `program`.
-  :started(child) = exec.start(program, options) else panic("it didn't start")
+  :started(child) = exec.start(command, options) else panic("it didn't start")
   terminal = Exec.stream(child, :input) else panic("it has no terminal")
   var screen = tui.Pane.new(80, 24, 0)
-  wait_for(terminal, edit screen, "24 matches")
-  terminal.add("1".bytes)
-  wait_for(terminal, edit screen, "✓")
-  terminal.add("q".bytes)
+  for (keys, text) in steps {
+    terminal.add(keys.bytes)
+    wait_for(terminal, edit screen, text)
+  }
 
   // Read to the end, since it can't end while the terminal's buffer is full.
+  terminal.add("q".bytes)
   while tasks.limit_waits(10s, () => terminal.next()) is not none {}
   if not exec.wait_for_end(child) is :exited(0) { panic("it didn't end cleanly") }
+}
+
+// 20,000 species and 100 traits. S0 has the first choice for every trait, and the rest are random.
+fn large_table() -> Text {
+  var text = "Species", rng = random.new(1)
+  for column in 0..100 { text.add(",Trait {column}") }
+  text.add("\nExplanation{",Look closely.".repeat(100)}\nS0{",a".repeat(100)}")
+  cells = ["a", "b", "c", "d", "e", "b|c", ""]
+  for row in 1..20_000 {
+    text.add("\nS{row}")
+    for _ in 0..100 { text.add(",{cells[rng.below(cells.size)]}") }
+  }
+
+  text
+}
+
+fn main() {
+  program = settings.program("PROGRAM") else panic("PROGRAM isn't set")
+  play(program, [
+    ("", "INVENTED PRACTICE SET"),
+    ("1", "8 matches, 16 near misses"),
+    ("c", "Lookalike 1 of 23"),
+    ("cu", "24 matches"),
+  ])
+
+  io.save("large.csv", large_table())
+  play("{program} large.csv", [
+    ("", "20,000 matches"),
+    ("1".repeat(30), "One match: S0. No other species remains."),
+    ("c", "Lookalike 1 of 19999"),
+  ])
 }
