@@ -19,3 +19,18 @@
 5. The same answers give the same result in any order, and an answer that's taken back leaves no
    trace.
 6. The invented practice set is never shown without a label that says so.
+
+## Other rules
+- Of equally good questions, the one that comes first in the table is suggested. Both groups of
+  species are listed in the table's order, and a trait's choices in the order they first appear.
+- An answer or a skip moves on to the suggested question. If there's none, the cursor stays.
+- A skipped question isn't suggested again, but it can still be answered. When only skipped
+  questions could separate the candidates, the key names up to three of them.
+- A question counts as separating a species from one that leaves it blank, if some answer would
+  count against the first.
+- Starting over can be undone. Answers aren't saved when the program ends.
+- A species' lookalikes are all the others: matches, then near misses, then those ruled out. Within
+  each, the one that the fewest traits tell apart comes first.
+- A cell with `?` among its values is blank. Empty rows and empty columns are ignored.
+- A table is refused, with the reason and exit code 1, if it has no traits or no species, if a name
+  is missing or repeated, or if a row has more or fewer cells than the first.
