@@ -44,7 +44,7 @@ For every table and every set of answers:
   score of those that can. There's no suggestion exactly when no such question is left.
 - Two answers to different questions give the same species and the same suggestion in either order,
   since the result depends only on the present answers. Undoing an answer restores what was there.
-- Two species are marked as told apart by a trait only if both record it and they share no value.
+- A trait counts as telling two lookalikes apart only if both record it and they share no value.
 
 ## What's only tested
 That the score is the number of species expected to remain is tested against a plain model. Reading

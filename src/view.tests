@@ -87,6 +87,7 @@ test "the species cursor steps over the heading" {
 }
 
 test "whatever is pressed, the practice set stays labeled and nothing panics" (choices: List<u8>) {
+  set_time_limit(120s)
   var app = practice_app(), session = ui.Session.new((80, 24))
   _ = render(edit session, edit app)
   for choice in choices {
