@@ -33,6 +33,16 @@ pub spec fn misses_only(species: Species, replies: [Reply], column: Int) -> Bool
   contradicts(species, replies, column) and fits_all_but(species, replies, column)
 }
 
+spec fn misses_one(species: Species, replies: [Reply]) -> Bool {
+  any column in 0..replies.size { misses_only(species, replies, column) }
+}
+
+pub spec fn is_rising(positions: [Size]) -> Bool {
+  every later in 0..positions.size {
+    every earlier in 0..later { positions[earlier] < positions[later] }
+  }
+}
+
 pub fn standing(species: Species, replies: [Reply]) -> Standing {
   require replies.size == species.cells.size
   claim (result is :matches) == fits_all(species, replies)
@@ -78,6 +88,11 @@ pub fn Field.of(key: Key, replies: [Reply]) -> Field {
     }
   }
 
+  // Each group is in the table's order, with no repeats, so its size is a count of species.
+  claim is_rising(result.matches) and is_rising(result.near_misses.map(miss => miss.row))
+  claim result.matches.size == key.species.count(species => fits_all(species, replies))
+  claim result.near_misses.size == key.species.count(species => misses_one(species, replies))
+
   var matches = List<Size>(), near_misses = List<NearMiss>()
   for row, species in key.species {
     match standing(species, replies) {
@@ -91,7 +106,27 @@ pub fn Field.of(key: Key, replies: [Reply]) -> Field {
 }
 
 // Returns the rows of both groups, with the matches first.
-pub fn Field.rows(self) -> List<Size> { @matches + @near_misses.map(miss => miss.row) }
+pub fn Field.rows(self) -> List<Size> {
+  claim result.size == @matches.size + @near_misses.size
+  claim every at, row in @matches { result[at] == row }
+  claim every at, miss in @near_misses { result[@matches.size + at] == miss.row }
+
+  @matches + @near_misses.map(miss => miss.row)
+}
+
+// No species is in both groups, or twice in one. The score would give it a double weight.
+pub proof fn no_species_is_listed_twice(key: Key, replies: [Reply]) {
+  require replies.size == key.traits.size
+  claim Field.of(key, replies).rows().all_distinct(row => row)
+}
+
+// Whatever is said about a trait that's blank for a species, it stands where it did.
+pub proof fn a_blank_never_counts(species: Species, before: [Reply], after: [Reply]) {
+  require before.size == species.cells.size, after.size == species.cells.size
+  require every column, cell in species.cells { cell.is_empty() or before[column] == after[column] }
+
+  claim standing(species, before) == standing(species, after)
+}
 
 // `specimen` has the choice that a real lichen shows for each trait. If it's of the species in
 // `row`, and every answer but one describes it truly, that species is still listed.
