@@ -2,6 +2,8 @@
 import ./field { Field, Reply }
 import ./key { Key, allows }
 
+part proofs/score
+
 // Scores are whole numbers, so that equally good questions tie exactly. One species counts for this
 // much. Every number up to 16 divides it, and a cell with more values than that is rounded by less
 // than two millionths of a species.
@@ -23,10 +25,61 @@ pub spec fn can_separate(key: Key, rows: [Size], column: Int) -> Bool {
   }
 }
 
+spec fn cell_at(key: Key, row: Int, column: Int) -> [Size] {
+  if not (0 <= row < key.species.size and 0 <= column < key.traits.size) { return [] }
+  key.species[row].cells[column]
+}
+
+spec fn is_listed(cell: [Size], choice: Int) -> Bool {
+  any listed in cell { listed == choice }
+}
+
 spec fn accepts(key: Key, row: Int, column: Int, choice: Int) -> Bool {
-  0 <= row < key.species.size
-    and 0 <= column < key.species[row].cells.size
-    and (key.species[row].cells[column].size == 0 or key.species[row].cells[column].has(choice))
+  cell_at(key, row, column).size == 0 or is_listed(cell_at(key, row, column), choice)
+}
+
+// How many of these species an answer would leave.
+spec fn left_after(key: Key, rows: [Size], column: Int, choice: Int) -> Int {
+  rows.count(row => accepts(key, row, column, choice))
+}
+
+// An average number of species, as a score.
+spec fn mean(species: Int, answers: Int) -> Int {
+  if answers > 0 { species * score_per_species / answers } else { 0 }
+}
+
+// How many are left on average, if the specimen is of this species. It gives each value in its cell
+// equally often, or if that's blank, each of the trait's choices. A trait that has no choices can't
+// be answered, and so leaves them all.
+spec fn average_left(key: Key, rows: [Size], column: Int, specimen: Int) -> Int {
+  cell = cell_at(key, specimen, column)
+  choices = key.traits.get(column)?.choices.size else 0
+  if cell.size > 0 {
+    mean(cell.sum(choice => left_after(key, rows, column, choice)), cell.size)
+  } else if choices > 0 {
+    mean(range_list(0, choices).sum(choice => left_after(key, rows, column, choice)), choices)
+  } else {
+    mean(rows.size, 1)
+  }
+}
+
+// The expected number left, times the number of species, since each is as likely to be the
+// specimen.
+spec fn total_left(key: Key, rows: [Size], column: Int) -> Int {
+  rows.sum(specimen => average_left(key, rows, column, specimen))
+}
+
+// An average over up to 16 answers is exact. Any other is rounded down, by less than two millionths
+// of a species.
+pub proof fn rounding_is_slight(species: Size, answers: Size) {
+  require answers > 0
+  claim mean(species, answers) * answers
+    <= species * mean(1, 1)
+    < (mean(species, answers) + 1) * answers
+  claim mean(1, 1) > 500_000
+  claim if answers <= 16 { mean(species, answers) * answers == species * mean(1, 1) } by {
+    cases answers
+  }
 }
 
 spec fn is_worth_asking(key: Key, replies: [Reply], rows: [Size], column: Int) -> Bool {
@@ -115,23 +168,42 @@ pub fn expected_left(key: Key, rows: [Size], column: Size) -> F64 {
 // Takes each species in turn as the specimen, and adds up how many would agree with its answer. A
 // species that has several values gives each as often as the others, and a blank has them all.
 fn score(key: Key, rows: [Size], column: Size) -> i128 {
+  require column < key.traits.size, rows.all(row => row < key.species.size)
+  claim result == total_left(key, rows, column)
+
   var listing = List.filled(key.traits[column].choices.size, 0), blanks = 0
-  for row in rows {
+  for at, row in rows {
+    invariant is_tally(key, rows[..at], column, listing, blanks)
+
     cell = key.species[row].cells[column]
     if cell.is_empty() { blanks += 1 }
-    for choice in cell { listing[choice] += 1 }
+    spec before = listing
+    for done, choice in cell {
+      invariant listing.size == before.size
+      invariant every other in 0..listing.size {
+        listing[other] == before[other] + Int(is_listed(cell[..done], other))
+      }
+
+      prove every earlier in 0..done { cell[earlier] < choice }
+      listing[choice] += 1
+    }
   }
 
   // A species that's left blank agrees with every answer.
   var total: i128 = i128(rows.size) * blanks * score_per_species
   if not listing.is_empty() { total += blanks * average(listing.sum(), listing.size) }
-  for row in rows {
+  spec from_blanks = total
+  for at, row in rows {
+    invariant total == from_blanks + recorded_shares(key, rows[..at], column, listing)
+
     cell = key.species[row].cells[column]
     if not cell.is_empty() {
+      prove cell.sum(choice => listing[choice]) == cell.sum(choice => listing.get(choice) else 0)
       total += average(cell.sum(choice => listing[choice]), cell.size)
     }
   }
 
+  proof total_from_tally(key, rows, column, listing, blanks)
   total
 }
 
