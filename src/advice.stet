@@ -1,5 +1,5 @@
 // Chooses the question to suggest.
-import ./field { Field, Reply }
+import ./field { Field, Reply, is_rising }
 import ./key { Key, allows }
 
 part proofs/score
@@ -86,6 +86,20 @@ spec fn is_worth_asking(key: Key, replies: [Reply], rows: [Size], column: Int) -
   0 <= column < replies.size and replies[column] is :open and can_separate(key, rows, column)
 }
 
+// No open question is expected to leave fewer of these species, and no earlier one that's worth
+// asking is as good.
+spec fn is_best(key: Key, replies: [Reply], rows: [Size], best: Int) -> Bool {
+  is_worth_asking(key, replies, rows, best)
+    and (every other in 0..replies.size {
+      if replies[other] is :open { total_left(key, rows, best) <= total_left(key, rows, other) }
+    })
+    and every earlier in 0..best {
+      if is_worth_asking(key, replies, rows, earlier) {
+        total_left(key, rows, best) < total_left(key, rows, earlier)
+      }
+    }
+}
+
 pub fn Advice.of(key: Key, replies: [Reply], field: Field) -> Advice {
   require replies.size == key.traits.size
   require field.rows().all(row => row < key.species.size)
@@ -94,8 +108,8 @@ pub fn Advice.of(key: Key, replies: [Reply], field: Field) -> Advice {
     == any column in 0..replies.size { is_worth_asking(key, replies, field.matches, column) }
   claim (result is :exhausted)
     == every column in 0..replies.size { not is_worth_asking(key, replies, field.rows(), column) }
-  claim if result is :narrow(column) { best_question(key, replies, field.matches) == column }
-  claim if result is :double_check(column) { best_question(key, replies, field.rows()) == column }
+  claim if result is :narrow(column) { is_best(key, replies, field.matches, column) }
+  claim if result is :double_check(column) { is_best(key, replies, field.rows(), column) }
 
   if best_question(key, replies, field.matches) is some(column) { return :narrow(column) }
   if best_question(key, replies, field.rows()) is some(column) { return :double_check(column) }
@@ -103,6 +117,9 @@ pub fn Advice.of(key: Key, replies: [Reply], field: Field) -> Advice {
 }
 
 pub fn Advice.column(self) -> Size? {
+  claim (result is none) == (self is :exhausted)
+  claim if self is :narrow(column) | :double_check(column) { result == column }
+
   match self {
     :narrow(column) | :double_check(column) => column
     :exhausted => none
@@ -115,13 +132,14 @@ fn best_question(key: Key, replies: [Reply], rows: [Size]) -> Size? {
 
   claim (result is none)
     == every column in 0..replies.size { not is_worth_asking(key, replies, rows, column) }
-  claim if result is some(best) { is_worth_asking(key, replies, rows, best) }
-  claim if result is some(best) {
-    every other in 0..replies.size {
-      if is_worth_asking(key, replies, rows, other) {
-        score(key, rows, best) <= score(key, rows, other)
-      }
-    }
+  claim if result is some(best) { is_best(key, replies, rows, best) }
+
+  prove every column in 0..replies.size {
+    total_left(key, rows, column) <= rows.size * mean(rows.size, 1)
+      and (can_separate(key, rows, column)
+        or total_left(key, rows, column) == rows.size * mean(rows.size, 1))
+  } by {
+    only_separating_narrows(key, rows, column)
   }
 
   separating(key, replies, rows, :open).min_by(column => score(key, rows, column))
@@ -131,7 +149,7 @@ fn best_question(key: Key, replies: [Reply], rows: [Size]) -> Size? {
 pub fn separating(key: Key, replies: [Reply], rows: [Size], reply: Reply) -> List<Size> {
   require replies.size == key.traits.size, rows.all(row => row < key.species.size)
 
-  claim every column in result { column < replies.size }
+  claim is_rising(result) and every column in result { column < replies.size }
   claim every column in 0..replies.size {
     result.has(column) == (replies[column] == reply and can_separate(key, rows, column))
   }

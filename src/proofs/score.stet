@@ -110,3 +110,53 @@ proof fn total_from_tally(key: Key, rows: [Size], column: Size, listing: [Int], 
 
   shares_split(key, rows, column, listing)
 }
+
+proof fn average_is_at_most_all(key: Key, rows: [Size], column: Size, specimen: Size) {
+  require column < key.traits.size, rows.has(specimen)
+  claim average_left(key, rows, column, specimen) <= mean(rows.size, 1)
+  claim can_separate(key, rows, column)
+    or average_left(key, rows, column, specimen) == mean(rows.size, 1)
+
+  cell = cell_at(key, specimen, column)
+  choices = key.traits[column].choices.size
+  is_idle = not can_separate(key, rows, column)
+  prove every choice in 0..choices {
+    if is_idle and accepts(key, specimen, column, choice) {
+      left_after(key, rows, column, choice) == rows.size
+    }
+  }
+
+  if cell.size > 0 {
+    prove every choice in cell { choice < choices and accepts(key, specimen, column, choice) }
+    sum_bounds(
+      cell,
+      choice => left_after(key, rows, column, choice),
+      if is_idle { rows.size } else { 0 },
+      rows.size,
+    )
+  } else {
+    sum_bounds(
+      range_list(0, choices),
+      choice => left_after(key, rows, column, choice),
+      if is_idle { rows.size } else { 0 },
+      rows.size,
+    )
+  }
+}
+
+// A question that can't separate the species leaves them all, and none leaves more. So nothing is
+// lost by scoring only those that can.
+proof fn only_separating_narrows(key: Key, rows: [Size], column: Size) {
+  require column < key.traits.size
+  claim total_left(key, rows, column) <= rows.size * mean(rows.size, 1)
+  claim can_separate(key, rows, column)
+    or total_left(key, rows, column) == rows.size * mean(rows.size, 1)
+
+  all = mean(rows.size, 1)
+  least = if can_separate(key, rows, column) { 0 } else { all }
+  prove every row in rows { least <= average_left(key, rows, column, row) <= all } by {
+    average_is_at_most_all(key, rows, column, row)
+  }
+
+  sum_bounds(rows, row => average_left(key, rows, column, row), least, all)
+}
