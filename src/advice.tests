@@ -1,3 +1,5 @@
+import ./key_file
+import ./model { Sheet }
 import ./samples { key_of, replies_of }
 
 fn advice_for(rows: [Str], letters: Str) -> Advice {
@@ -83,4 +85,17 @@ test "the suggestion and its estimate agree with a plain model" (rows: List<[Sam
   narrows = model[best] < 6 * rows.size * rows.size
   expect Advice.of(key, replies_of("..."), field).column()
     == if narrows { Size(best) } else { none }
+}
+
+test "the estimate is within two millionths of a species when a trait has over 16 choices" {
+  values = List.filled_by(each(17, 19, 23), number => "v{number}")
+  sheet = Sheet {
+    traits: ["Host"],
+    species: ["All", "Two", "Blank", "Left out"],
+    cells: [[values], [["v1", "v2"]], [[]], [["v1"]]],
+  }
+
+  error =
+    sheet.expected_left([0, 1, 2], 0) - expected_left(key_file.parse(sheet.csv()), [0, 1, 2], 0)
+  expect 0.0 < error < 2e-6
 }

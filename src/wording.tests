@@ -1,3 +1,6 @@
+import random
+import ./key_file
+import ./model { Said, Sheet }
 import ./samples { key_of, replies_of }
 
 fn inquiry_of(rows: [Str], letters: Str) -> Inquiry {
@@ -47,4 +50,56 @@ test "a skipped question is mentioned only if it could help" {
 
 test "a long list of skipped questions is cut short" {
   expect summary_of(["a a a a a", "b b b b b"], "sssss").ends_with("trait 1, trait 2 and 2 more.")
+}
+
+// Answers, skips or leaves each question of the table at random.
+fn reply_at_random(edit rng: random.Rng, sheet: Sheet) -> (Inquiry, List<Said>) {
+  var inquiry = Inquiry.new(key_file.parse(sheet.csv())), said = List<Said>()
+  for column in 0..sheet.traits.size {
+    choices = sheet.choices(column)
+    match rng.below(6) {
+      0 | 1 if not choices.is_empty() => {
+        choice = rng.below(choices.size)
+        inquiry.reply(column, :chose(choice))
+        said.push(:value(choices[choice]))
+      }
+      2 => {
+        inquiry.reply(column, :skipped)
+        said.push(:skipped)
+      }
+      else => said.push(:nothing)
+    }
+  }
+
+  (inquiry, said)
+}
+
+test "after any replies, the summary says what a plain model would" (seed: u64) {
+  var rng = random.new(seed)
+  sheet = Sheet.random(edit rng)
+  (inquiry, said) = reply_at_random(edit rng, sheet)
+  text = summary(inquiry)
+  found = sheet.rows_missing(said, 0)
+  suggested = sheet.suggestion(said)
+  expect text.cut_text("Suggested: ").1?.first_bytes("Trait 0".size)
+    == suggested.map(column => sheet.traits[column][..])
+
+  if sheet.best_question(said, found) is some(column) {
+    left = sheet.expected_left(found, column)
+    expect (advice.expected_left(inquiry.key.value, found, column) - left).abs() < 1e-9
+
+    // A tie may round either way.
+    expect [left - 1e-9, left + 1e-9].any(
+      near => text.ends_with("about {near.to_fixed(1)} of {found.size} matches.")
+    )
+  } else {
+    expect text.starts_with(match found {
+      [] => "No species matches every answer."
+      [row] => "One match: {sheet.species[row]}."
+      else => "Nothing left can separate these {found.size} matches."
+    })
+
+    expect text.contains("Nothing left can separate")
+      == (found.size > 1 or (suggested is none and sheet.remaining(said).size > 1))
+  }
 }

@@ -1,0 +1,98 @@
+// A slow, plain key for tests to compare with. It's written from SPEC.md and NOTES.md, works on the
+// table's words, and must share no code with the program.
+import random
+
+// `cells[row][column]` has the values that are written in a cell.
+pub data Sheet { traits: List<Text>, species: List<Text>, cells: List<List<List<Text>>> }
+
+pub type Said = nothing | skipped | value(Text)
+
+// Each trait draws on its own number of values. There are at most 16, so that scores are exact.
+pub fn Sheet.random(edit rng: random.Rng, max_species: Size = 8) -> Sheet {
+  widths = List.filled_by(1 + rng.below(4), _ => [0, 1, 2, 2, 3, 3, 5, 16][rng.below(8)])
+  rows = 1 + rng.below(max_species)
+  Sheet {
+    traits: List.filled_by(widths.size, column => "Trait {column}"),
+    species: List.filled_by(rows, row => "Kind {row.zero_pad(2)}"),
+    cells: List.filled_by(rows, _ => widths.map(width => random_cell(edit rng, width))),
+  }
+}
+
+fn random_cell(edit rng: random.Rng, width: Int) -> List<Text> {
+  var values = List.filled_by(width, number => "v{number.zero_pad(2)}")
+  rng.shuffle(edit values)
+  values.truncate([0, 1, 1, 1, 2, 1 + rng.below(16)][rng.below(6)])
+  values
+}
+
+pub fn Sheet.csv(self) -> Text {
+  var text = "Species,{@traits.join(",")}\nExplanation"
+  for name in @traits { text.add(",About {name}.") }
+  for row, name in @species {
+    text.add("\n{name},{@cells[row].map(cell => cell.join("|")).join(",")}")
+  }
+
+  text
+}
+
+pub fn Sheet.choices(self, column: Size) -> List<Text> {
+  var found = List<Text>()
+  for row in @cells {
+    for value in row[column] { found.push_unique(value) }
+  }
+
+  found
+}
+
+fn Sheet.agrees(self, row: Size, column: Size, value: Str) -> Bool {
+  @cells[row][column].is_empty() or @cells[row][column].has(value)
+}
+
+// Returns the traits in which this species disagrees with what was said.
+pub fn Sheet.misses(self, said: [Said], row: Size) -> List<Size> {
+  up_to(said.size)
+    .filter(column => said[column] is :value(value) and not @agrees(row, column, value))
+}
+
+pub fn Sheet.rows_missing(self, said: [Said], count: Int) -> List<Size> {
+  up_to(@species.size).filter(row => @misses(said, row).size == count)
+}
+
+pub fn Sheet.remaining(self, said: [Said]) -> List<Size> {
+  @rows_missing(said, 0) + @rows_missing(said, 1)
+}
+
+// Plays out every specimen, and every answer that it could give.
+pub fn Sheet.expected_left(self, rows: [Size], column: Size) -> F64 {
+  choices = @choices(column)
+  if choices.is_empty() { return F64(rows.size) }
+
+  var total = 0.0
+  for specimen in rows {
+    answers = if @cells[specimen][column].is_empty() { choices } else { @cells[specimen][column] }
+    for answer in answers {
+      total += F64(rows.count(row => @agrees(row, column, answer))) / F64(answers.size)
+    }
+  }
+
+  total / F64(rows.size)
+}
+
+// Returns the first of the open questions that leave the fewest, unless they all leave every one.
+pub fn Sheet.best_question(self, said: [Said], rows: [Size]) -> Size? {
+  if rows.is_empty() { return none }
+
+  var best: Size? = none, fewest = F64(rows.size)
+  for column in 0..said.size {
+    left = @expected_left(rows, column)
+    if said[column] is :nothing and left < fewest - 1e-9 { (best, fewest) = (column, left) }
+  }
+
+  best
+}
+
+pub fn Sheet.suggestion(self, said: [Said]) -> Size? {
+  @best_question(said, @rows_missing(said, 0)) else @best_question(said, @remaining(said))
+}
+
+fn up_to(count: Size) -> List<Size> { List.filled_by(count, at => at) }
