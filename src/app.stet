@@ -24,18 +24,42 @@ pub type App {
   pub readonly first_choice: Size = 0,  // the choice that the key 1 stands for
   pub species_cursor: Size = 0,         // a position in the field's rows
 }
+  claim @column < @inquiry.key.traits.size
+  claim @first_choice == 0 or @first_choice < @inquiry.key.traits[@column].choices.size
+
+  // The summary is never out of date.
+  claim @summary == wording.summary(@inquiry)
+
+  // The table stays with the label that it was opened under.
+  claim every method { @source == old @source and @inquiry.key == old @inquiry.key }
+
+// The trait in `column` has this reply, and the others have what they had.
+spec fn is_only_change(before: Inquiry, after: Inquiry, column: Size, given: Reply) -> Bool {
+  column < before.replies.size and after.replies == before.replies.with_item_at(column, given)
+}
+
+// The question that's being asked is the suggested one, or is still `earlier` if there's none.
+spec fn App.has_moved_on_from(self, earlier: Size) -> Bool {
+  @column == (@inquiry.advice.column() else earlier)
+}
 
 pub fn App.new(take key: Key, take source: Source) -> App {
   require not key.traits.is_empty()
+  claim result.source == old source and result.inquiry.key.value == old key
+  claim result.inquiry.replies.all(reply => reply is :open) and result.has_moved_on_from(0)
 
-  var app = App { source, inquiry: Inquiry.new(key) }
-  app.move_on()
+  inquiry = Inquiry.new(key)
+  var app = App { source, summary: wording.summary(inquiry), inquiry }
+  app.ask_suggested()
   app
 }
 
 pub fn App.question(self) -> read Trait { @inquiry.key.traits[@column] }
 
 pub fn App.ask(edit self, column: Size) {
+  require column < @inquiry.replies.size
+  claim @column == column and @inquiry == old @inquiry
+
   if column != @column { (@column, @first_choice) = (column, 0) }
 }
 
@@ -56,27 +80,44 @@ pub fn App.offer_more_choices(edit self) {
 pub fn App.answer(edit self, offered: Size) {
   require offered < @offered_choices().size
 
+  // The choice that was offered is recorded, for the question that was asked.
+  claim @inquiry.replies[old @column] is :chose(choice)
+    and (old self).question().choices[choice] == (old self).offered_choices()[offered]
+    and is_only_change(old @inquiry, @inquiry, old @column, :chose(choice))
+  claim @has_moved_on_from(old @column)
+
   @reply(:chose(@first_choice + offered))
 }
 
-pub fn App.skip(edit self) { @reply(:skipped) }
+pub fn App.skip(edit self) {
+  claim is_only_change(old @inquiry, @inquiry, old @column, :skipped)
+  claim @has_moved_on_from(old @column)
+
+  @reply(:skipped)
+}
 
 // Takes back the reply to the present question, and stays on it.
 pub fn App.clear(edit self) {
-  @inquiry.reply(@column, :open)
-  @refresh()
+  claim is_only_change(old @inquiry, @inquiry, old @column, :open) and @column == old @column
+
+  @record(:open)
 }
 
 // Takes back the latest change, and returns to its question.
 pub fn App.undo(edit self) {
-  column = @inquiry.undo() else return
-  @refresh()
+  var inquiry = @inquiry
+  column = inquiry.undo() else return
+  @change_to(inquiry)
   @ask(column)
 }
 
 pub fn App.start_over(edit self) {
-  @inquiry.start_over()
-  @move_on()
+  claim @inquiry.replies.all(reply => reply is :open) and @has_moved_on_from(old @column)
+
+  var inquiry = @inquiry
+  inquiry.start_over()
+  @change_to(inquiry)
+  @ask_suggested()
 }
 
 // Sets the species under the cursor beside its closest lookalike, if there are two to compare.
@@ -97,17 +138,21 @@ pub fn App.show_help(edit self) { @screen = :help }
 pub fn App.go_back(edit self) { @screen = :key }
 
 fn App.reply(edit self, given: Reply) {
-  @inquiry.reply(@column, given)
-  @move_on()
-}
-
-fn App.move_on(edit self) {
-  @refresh()
+  @record(given)
   @ask_suggested()
 }
 
+fn App.record(edit self, given: Reply) {
+  var inquiry = @inquiry
+  inquiry.reply(@column, given)
+  @change_to(inquiry)
+}
+
 // The summary can take a pass over the table, so it isn't worked out again for each frame.
-fn App.refresh(edit self) {
-  @summary = wording.summary(@inquiry)
+fn App.change_to(edit self, take inquiry: Inquiry) {
+  proved require inquiry.key == @inquiry.key
+
+  @summary = wording.summary(inquiry)
+  @inquiry = inquiry
   @species_cursor = 0
 }

@@ -6,6 +6,10 @@ import ./key { Key }
 // The replies as they were before a change, and the trait that the change was about.
 type Earlier { replies: List<Reply>, column: Size }
 
+spec fn Earlier.fits(self, key: Key) -> Bool {
+  @replies.size == key.traits.size and @column < key.traits.size
+}
+
 pub type Inquiry {
   pub readonly key: Frozen<Key>,
   pub readonly replies: List<Reply>,
@@ -14,7 +18,7 @@ pub type Inquiry {
   history: List<Earlier>,
 }
   claim @replies.size == @key.traits.size
-  claim every earlier in @history { earlier.replies.size == @key.traits.size }
+  claim every earlier in @history { earlier.fits(@key.value) }
 
   // The result depends on the table and the present replies alone, and not on how they came about.
   claim @field == Field.of(@key.value, @replies)
@@ -33,7 +37,7 @@ fn with_replies(
   take history: List<Earlier>,
 ) -> Inquiry {
   require replies.size == key.traits.size
-  proved require every earlier in history { earlier.replies.size == key.traits.size }
+  proved require every earlier in history { earlier.fits(key.value) }
 
   field = Field.of(key.value, replies)
   advice = Advice.of(key.value, replies, field)
@@ -62,6 +66,7 @@ pub fn Inquiry.start_over(edit self) {
 
 fn Inquiry.change_to(edit self, take replies: List<Reply>, column: Size) {
   require replies.size == @replies.size
+  proved require column < replies.size or replies.is_empty()
 
   if replies == @replies { return }
   var history = @history
@@ -71,6 +76,9 @@ fn Inquiry.change_to(edit self, take replies: List<Reply>, column: Size) {
 
 // Takes back the latest change. Returns the trait that it was about, or none if there wasn't one.
 pub fn Inquiry.undo(edit self) -> Size? {
+  claim @key == old @key
+  claim if result is some(column) { column < @replies.size } else { self == old self }
+
   var history = @history
   earlier = try history.pop()
   self = with_replies(@key, earlier.replies, history)
@@ -101,4 +109,13 @@ pub fn undo_leaves_no_trace(start: Inquiry, column: Size, reply: Reply) -> Bool 
   var changed = copy start
   changed.reply(column, reply)
   changed.undo() == column and changed.has_same_result(start) and changed.history == start.history
+}
+
+pub fn starting_over_can_be_undone(start: Inquiry) -> Bool {
+  require start.replies.any(reply => reply is not :open)
+  claim result
+
+  var changed = copy start
+  changed.start_over()
+  changed.undo() is not none and changed.has_same_result(start) and changed.history == start.history
 }
