@@ -62,6 +62,14 @@ pub fn Sheet.remaining(self, said: [Said]) -> List<Size> {
   @rows_missing(said, 0) + @rows_missing(said, 1)
 }
 
+// Returns a near miss's name and its disagreement, as the list of species should give them.
+pub fn Sheet.near_miss_entry(self, said: [Said], row: Size) -> Text {
+  [column] = @misses(said, row) else panic("it isn't a near miss")
+  :value(answer) = said[column] else panic("it wasn't answered")
+  values = @choices(column).filter(value => @cells[row][column].has(value))
+  "{@species[row]} {@traits[column]}: {values.join(" or ")} (you said {answer})"
+}
+
 // Plays out every specimen, and every answer that it could give.
 pub fn Sheet.expected_left(self, rows: [Size], column: Size) -> F64 {
   choices = @choices(column)

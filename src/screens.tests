@@ -28,3 +28,19 @@ pub fn frame_after(edit app: App, keys: Str) -> Frame {
 }
 
 pub fn screen_after(take app: App, keys: Str) -> Text { frame_after(edit app, keys).text() }
+
+// Returns the text on one line, with single spaces, so that it doesn't matter where it wrapped.
+pub fn closed_up(text: Str) -> Text { text.words().list().join(" ") }
+
+// Returns what the traits' pane and the species' pane show, without borders or scroll bars.
+pub fn panes(screen: Str) -> (Text, Text) {
+  var left = "", right = ""
+  for line in screen.replace("┃", " ").replace("│", "|").lines() {
+    if line.split('|').list() is [_, traits, _, species, _] {
+      left.add(" {traits}")
+      right.add(" {species}")
+    }
+  }
+
+  (closed_up(left), closed_up(right))
+}

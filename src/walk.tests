@@ -1,0 +1,132 @@
+// Types mixed keys into the view, and after each one compares the screen with the plain model.
+import random
+import extra/term_ui as ui
+import ./look
+import ./model { Said, Sheet }
+import ./screens { app_for, closed_up, down, panes, render, up }
+import ./wording
+
+const backspace = "\x7f"
+const delete = "\x1b[3~"
+
+// Repeats make a key likelier. The last two type into a page that should ignore them, and close it.
+const keys: Text = "1 1 1 2 2 2 3 4 5 6 7 8 9 m m m s s u u {backspace} x {delete} r n "
+  + "{up} {up} {down} {down} \t e1sue ?2xr?"
+
+// What the user believes that they've told the key, and which trait they're at.
+type Notebook {
+  sheet: Sheet,
+  said: List<Said>,
+  column: Size = 0,
+  is_on_species: Bool = false,
+  earlier: List<(List<Said>, Size)> = [],
+}
+
+fn Notebook.change_to(edit self, take said: List<Said>, column: Size) {
+  if said != @said { @earlier.push((replace(edit @said, said), column)) }
+}
+
+fn Notebook.write(edit self, take given: Said) {
+  var said = @said
+  said[@column] = given
+  @change_to(said, @column)
+}
+
+fn Notebook.move_on(edit self) { @column = @sheet.suggestion(@said) else @column }
+
+// A digit means whatever the screen showed beside it.
+fn Notebook.press(edit self, pressed: Str, screen: Str) {
+  if shown_beside(screen, pressed) is some(value) and pressed.to_int() is not none {
+    @write(:value(value))
+    @move_on()
+  } else if pressed == "s" {
+    @write(:skipped)
+    @move_on()
+  } else if pressed == "x" or pressed == delete {
+    @write(:nothing)
+  } else if pressed == "u" or pressed == backspace {
+    if @earlier.pop() is some(step) { (@said, @column) = step }
+  } else if pressed == "r" {
+    @change_to(List.filled(@said.size, Said.nothing), 0)
+    @move_on()
+  } else if pressed == "n" {
+    @move_on()
+  } else if pressed == up and not @is_on_species {
+    @column = max(@column - 1, 0)
+  } else if pressed == down and not @is_on_species {
+    @column = min(@column + 1, @said.size - 1)
+  }
+}
+
+fn shown_beside(screen: Str, pressed: Str) -> Text? {
+  word = try screen.words().first_where(word => word.starts_with("{pressed}\u{a0}"))
+  word.trim_prefix("{pressed}\u{a0}")
+}
+
+fn Notebook.status(self, column: Size) -> Text {
+  match @said[column] {
+    :value(value) => value
+    :skipped => "skipped"
+    :nothing => if @sheet.suggestion(@said) == column { "suggested" } else { "" }
+  }
+}
+
+fn Notebook.traits_pane(self) -> Text {
+  lines = List.filled_by(@said.size, column => {
+    mark = match @said[column] {
+      :value(_) => "✓"
+      :skipped => "-"
+      :nothing => if @status(column).is_empty() { "" } else { "*" }
+    }
+
+    "{mark} {@sheet.traits[column]} {@status(column)}"
+  })
+
+  closed_up(lines.join(" "))
+}
+
+fn Notebook.species_pane(self) -> Text {
+  if @sheet.remaining(@said).is_empty() {
+    return "Every species disagrees with two answers or more."
+  }
+
+  var parts = @sheet.rows_missing(@said, 0).map(row => @sheet.species[row])
+  for at, row in @sheet.rows_missing(@said, 1) {
+    if at == 0 { parts.push("── if one answer is wrong ──") }
+    parts.push(@sheet.near_miss_entry(@said, row))
+  }
+
+  parts.join(" ")
+}
+
+test "after any keys, the screen shows what was typed and what follows from it" (seed: u64) {
+  set_time_limit(120s)
+  var rng = random.new(seed)
+  sheet = Sheet.random(edit rng)
+  var notebook = Notebook { sheet, said: List.filled(sheet.traits.size, Said.nothing) }
+  notebook.move_on()
+
+  // Every species fits on this screen. src/view.tests scrolls through them on a smaller one.
+  var app = app_for(sheet.csv()), session = ui.Session.new((80, 48), look.theme)
+  typable = keys.split(' ').list()
+  for _ in 0..40 {
+    screen = render(edit session, edit app).text()
+    (left, right) = panes(screen)
+    expect left == notebook.traits_pane()
+    expect right == notebook.species_pane()
+
+    matches = sheet.rows_missing(notebook.said, 0).size.with_noun("match", "matches")
+    expect screen.contains("Species: {matches}, {sheet.rows_missing(notebook.said, 1).size} near")
+    expect closed_up(screen).contains(wording.summary(app.inquiry))
+
+    name = sheet.traits[notebook.column]
+    is_open = notebook.said[notebook.column] is :nothing
+    title = if is_open { name } else { "{name}: {notebook.status(notebook.column)}" }
+    expect screen.contains("╭ {title} ─") and screen.contains("│ About {name}.")
+
+    pressed = typable[rng.below(typable.size)]
+    notebook.is_on_species = session.focused_name() == "species"
+    notebook.press(pressed, screen)
+    session.send_keys(pressed)
+  }
+}
