@@ -1,0 +1,64 @@
+// Checks that nothing is out of reach on a terminal of 80 by 24, when it doesn't all fit at once.
+import random
+import extra/term_ui as ui
+import extra/tui { Frame }
+import ./app { App }
+import ./look
+import ./model { Said, Sheet }
+import ./screens { app_for, closed_up, down, panes, practice_app, render, up }
+import ./wording
+
+// The practice label is highlighted too, so it's left out.
+fn selected_text(frame: Frame) -> Text {
+  highlighted = ui.highlighted_text(frame)
+  closed_up(highlighted.lines().filter(line => not line.contains("INVENTED PRACTICE")).join(" "))
+}
+
+// Tabs to the species, and goes down through them and back up. Each entry has to be on the screen
+// in full while the cursor is on it, and it's the one that c would compare.
+fn expect_each_is_reached(edit session: ui.Session, edit app: App, entries: [(Size, Text)]) {
+  session.send_keys("\t")
+  visits = entries + entries.reversed()
+  for step, (row, entry) in visits {
+    frame = render(edit session, edit app)
+    expect panes(frame.text()).1.contains(entry)
+    expect selected_text(frame) == entry
+    expect app.inquiry.field.rows()[app.species_cursor] == row
+
+    // At the last entry this goes down once more, which should do nothing.
+    session.send_keys(if step < entries.size { down } else { up })
+  }
+}
+
+test "each species that remains can be reached, with its disagreement" (seed: u64) {
+  set_time_limit(120s)
+  var rng = random.new(seed)
+  sheet = Sheet.random(edit rng, max_species: 40)
+  var app = app_for(sheet.csv()), session = ui.Session.new((80, 24), look.theme)
+  var said = List.filled(sheet.traits.size, Said.nothing)
+  for column in 0..said.size {
+    choices = sheet.choices(column).first_items(3)
+    if choices.is_empty() or rng.below(3) == 0 { continue }
+    choice = rng.below(choices.size)
+    session.send_keys("{up.repeat(said.size)}{down.repeat(column)}{choice + 1}")
+    said[column] = :value(choices[choice])
+  }
+
+  entries = sheet.rows_missing(said, 0).map(row => (row, sheet.species[row]))
+    + sheet.rows_missing(said, 1).map(row => (row, sheet.near_miss_entry(said, row)))
+  expect_each_is_reached(edit session, edit app, entries)
+}
+
+test "each practice species can be reached, whichever question is answered first" {
+  var app = practice_app(), session = ui.Session.new((80, 24), look.theme)
+  session.send_keys("{down.repeat(each(0..10))}1")
+  _ = render(edit session, edit app)
+
+  (key, field) = (app.inquiry.key, app.inquiry.field)
+  entries = field.matches.map(row => (row, key.species[row].name)) + field.near_misses.map(miss => {
+    (miss.row, "{key.species[miss.row].name} {wording.disagreement(app.inquiry, miss)}")
+  })
+
+  expect entries.size == 24
+  expect_each_is_reached(edit session, edit app, entries)
+}
