@@ -24,6 +24,7 @@
 - Of equally good questions, the one that comes first in the table is suggested. Both groups of
   species are listed in the table's order, and a trait's choices in the order they first appear.
 - An answer or a skip moves on to the suggested question. If there's none, the cursor stays.
+- Choices are offered up to nine at a time, and fewer if together they are over 320 columns long.
 - A skipped question isn't suggested again, but it can still be answered. When only skipped
   questions could separate the candidates, the key names up to three of them.
 - A question counts as separating a species from one that leaves it blank, if some answer would

@@ -10,7 +10,7 @@ in a dimmer second group, the *near misses*, with the disagreement named.
 
 | Key | What it does |
 |-|-|
-| 1 to 9 | Answer, or change an answer. If there are over nine choices, m shows more |
+| 1 to 9 | Answer, or change an answer. If the choices are many or long, m shows more |
 | ↑ ↓, Tab | Move through the traits, or switch to the species |
 | n | Go to the suggested question |
 | s | Skip the question |

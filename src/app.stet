@@ -1,12 +1,17 @@
 // The state of the interface, and what the user can do to it.
+import unicode
 import ./field { Reply }
 import ./inquiry { Inquiry }
 import ./key { Key, Trait }
 import ./lookalikes
 import ./wording
 
-// The keys 1 to 9 answer, so a trait's choices are offered nine at a time.
-pub const choices_per_page = 9
+// The keys 1 to 9 answer, so a trait's choices are offered up to nine at a time.
+const choices_per_page = 9
+
+// Long choices are offered fewer at a time. This much text is about five rows of an ordinary
+// terminal. More would crowd out the species, and then hide choices whose digits still answer.
+const columns_per_page = 320
 
 pub type Source = practice | file(name: Text)
 
@@ -68,11 +73,27 @@ pub fn App.ask_suggested(edit self) {
 }
 
 pub fn App.offered_choices(self) -> [Text] {
-  @question().choices[@first_choice..].first_items(choices_per_page)
+  rest = @question().choices[@first_choice..]
+  rest.first_items(page_size(rest))
+}
+
+// Returns how many of these choices to offer together.
+fn page_size(choices: [Text]) -> Size {
+  // Each has a digit, and a page always has one, however long, so that paging reaches them all.
+  claim result <= min(choices.size, 9) and (result > 0 or choices.is_empty())
+
+  var columns = 0
+  page = choices.first_items(choices_per_page)
+  for at, choice in page {
+    columns += unicode.display_width(choice)
+    if at > 0 and columns > columns_per_page { return at }
+  }
+
+  page.size
 }
 
 pub fn App.offer_more_choices(edit self) {
-  next = @first_choice + choices_per_page
+  next = @first_choice + @offered_choices().size
   @first_choice = if next < @question().choices.size { next } else { 0 }
 }
 

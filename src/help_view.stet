@@ -5,7 +5,7 @@ import ./look
 
 const keys: List<(Str, Str)> = [
   ("1 to 9", "Answer the question, or change its answer"),
-  ("m", "Show more choices, if there are over nine"),
+  ("m", "Show more choices, if they don't all fit"),
   ("↑ ↓", "Go to any trait, or move through the species"),
   ("Tab", "Switch between the traits and the species"),
   ("n", "Go to the suggested question"),

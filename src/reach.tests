@@ -5,7 +5,9 @@ import extra/tui { Frame }
 import ./app { App }
 import ./look
 import ./model { Said, Sheet }
-import ./screens { app_for, closed_up, down, panes, practice_app, render, up }
+import ./screens {
+  app_for, closed_up, down, frame_after, panes, practice_app, render, screen_after, up,
+}
 import ./wording
 
 // The practice label is highlighted too, so it's left out.
@@ -61,4 +63,56 @@ test "each practice species can be reached, whichever question is answered first
 
   expect entries.size == 24
   expect_each_is_reached(edit session, edit app, entries)
+}
+
+// A table with one trait and a long explanation, whose species each have their own value.
+fn table_of(values: [Text]) -> Text {
+  var text = "Species,Rim\nExplanation,{"Look closely. ".repeat(30)}"
+  for row, value in values { text.add("\nS{row},{value}") }
+  text
+}
+
+// Choices of up to 300 columns, such as "c3 fringed fringed", some in characters of double width.
+fn random_choices(edit rng: random.Rng) -> List<Text> {
+  word = [" fringed", " 縁毛状"][rng.below(2)]
+  max_words = [1, 3, 4, 6, 12, 37][rng.below(6)]
+  List.filled_by(1 + rng.below(20), number => "c{number}{word.repeat(rng.below(max_words + 1))}.")
+}
+
+// Returns the screen as one line with no spaces, since text may wrap anywhere.
+fn squeezed(text: Str) -> Text {
+  text.replace("│", "").replace("\u{a0}", "").words().list().join("")
+}
+
+// Pages through the choices with m, and tries every digit on each page.
+fn expect_each_is_offered(values: [Text]) {
+  var app = app_for(table_of(values)), reached = 0
+  while reached < values.size {
+    screen = squeezed(screen_after(app, ""))
+    first = reached
+    for digit in 1..=9 {
+      var answered = copy app
+      _ = frame_after(edit answered, "{digit}")
+      is_shown =
+        values.get(first + digit - 1) is some(value) and screen.contains(squeezed("{digit}{value}"))
+      expect answered.inquiry.replies[0] == if is_shown { :chose(first + digit - 1) } else { :open }
+      if is_shown { reached += 1 }
+    }
+
+    expect reached > first
+    expect screen.contains("mmorechoices") == (first > 0 or reached < values.size)
+    _ = frame_after(edit app, "m")
+  }
+
+  expect app.first_choice == 0
+}
+
+test "a digit answers only with a choice that's shown in full, and each one is shown" (seed: u64) {
+  set_time_limit(120s)
+  var rng = random.new(seed)
+  expect_each_is_offered(random_choices(edit rng))
+}
+
+test "nine long choices are offered a few at a time" {
+  expect_each_is_offered(List.filled_by(9, number => "{"crinkled at the edge ".repeat(6)}{number}"))
 }

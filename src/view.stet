@@ -1,7 +1,7 @@
 // What the screen shows, and what each key does.
 import extra/term_ui as ui
 import extra/tui { Style }
-import ./app { App, Source, choices_per_page }
+import ./app { App, Source }
 import ./comparison_view
 import ./help_view
 import ./inquiry { Inquiry }
@@ -123,7 +123,7 @@ fn indented(columns: Size, text: Str, style: Style) {
 
 fn question(edit app: App) {
   asked = app.question()
-  has_more = asked.choices.size > choices_per_page
+  has_more = asked.choices.size > app.offered_choices().size
   said = wording.reply(app.inquiry.key.value, app.column, app.inquiry.replies[app.column])
   ui.panel(
     if said.is_empty() { asked.name } else { "{asked.name}: {said}" },
