@@ -25,6 +25,8 @@
   species are listed in the table's order, and a trait's choices in the order they first appear.
 - An answer or a skip moves on to the suggested question. If there's none, the cursor stays.
 - Choices are offered up to nine at a time, and fewer if together they are over 320 columns long.
+- A near miss that's taller than its pane has its name, its values and the answer each cut short.
+  Comparing it shows them in full.
 - A skipped question isn't suggested again, but it can still be answered. When only skipped
   questions could separate the candidates, the key names up to three of them.
 - A question counts as separating a species from one that leaves it blank, if some answer would

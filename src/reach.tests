@@ -116,3 +116,40 @@ test "a digit answers only with a choice that's shown in full, and each one is s
 test "nine long choices are offered a few at a time" {
   expect_each_is_offered(List.filled_by(9, number => "{"crinkled at the edge ".repeat(6)}{number}"))
 }
+
+const page_down = "\x1b[6~"
+
+// Answers with the first choice, and returns the screen with the cursor on the last species.
+fn last_near_miss(values: [Text]) -> Text {
+  screen_after(app_for(table_of(values)), "1\t{down.repeat(values.size)}")
+}
+
+test "a disagreement that's taller than the pane still names the trait and both sides" (seed: u64) {
+  set_time_limit(120s)
+  var rng = random.new(seed)
+  choices = random_choices(edit rng)
+  if choices.size < 2 { return }
+
+  shown = panes(last_near_miss([choices[0], choices[1..].join("|")])).1
+  expect shown.contains("S1 Rim: c1") and squeezed(shown).contains("(yousaidc0")
+}
+
+test "a species with very many values names its disagreement, and c shows them all" {
+  hosts = List.filled_by(60, number => "Quercus number {number}.")
+  values: List<Text> = ["rock", hosts.join("|")]
+  shown = panes(last_near_miss(values)).1
+  expect shown.starts_with("S1 Rim: Quercus number 0. or") and shown.ends_with("… (you said rock)")
+
+  var seen = ""
+  for pages in 0..8 {
+    seen.add(screen_after(app_for(table_of(values)), "1\t{down}c{page_down.repeat(pages)}"))
+  }
+
+  for number in 0..hosts.size { expect seen.contains(" {number}. ") }
+}
+
+test "the answer stays in sight as a disagreement outgrows the pane" {
+  values: List<Text> = ["rock", "ab ".repeat(each(90..150))]
+  shown = panes(last_near_miss(values)).1
+  expect shown.contains("S1 Rim: ab") and shown.ends_with("(you said rock)")
+}

@@ -1,8 +1,9 @@
 // What the screen shows, and what each key does.
 import extra/term_ui as ui
-import extra/tui { Style }
+import extra/tui { Run, Style }
 import ./app { App, Source }
 import ./comparison_view
+import ./field { NearMiss }
 import ./help_view
 import ./inquiry { Inquiry }
 import ./look
@@ -10,6 +11,9 @@ import ./wording
 
 // A longer explanation would crowd out the species, so the rest is on a page of its own.
 const max_explanation_rows = 4
+
+// The room inside a panel.
+type Pane { columns: Size, rows: Size }
 
 // This runs again after every key, so the state changes only inside handlers.
 pub fn show(edit app: App) {
@@ -39,7 +43,9 @@ fn key_screen(edit app: App) {
     ui.panel("Traits", width: :percent(42), () => traits(edit app))
     field = app.inquiry.field
     counts = "{wording.matches(field.matches.size)}, {wording.near_misses(field.near_misses.size)}"
-    ui.panel("Species: {counts}", width: :fill, () => species(edit app))
+    ui.panel("Species: {counts}", width: :fill, () => {
+      ui.with_size((columns, rows) => species(edit app, Pane { columns, rows }))
+    })
   })
 
   indented(1, app.summary, look.strong)
@@ -88,7 +94,7 @@ fn trait_line(inquiry: Inquiry, column: Size) {
 }
 
 // The list has the matches, then a heading, and then the near misses.
-fn species(edit app: App) {
+fn species(edit app: App, pane: Pane) {
   field = app.inquiry.field
   heading = field.matches.size
   count = heading + if field.near_misses.is_empty() { 0 } else { 1 + field.near_misses.size }
@@ -97,28 +103,50 @@ fn species(edit app: App) {
   }
 
   before = app.species_cursor + if app.species_cursor >= heading { 1 } else { 0 }
-  after = ui.list("species", count, before, item => species_line(app.inquiry, item))
+  after = ui.list("species", count, before, item => species_line(app.inquiry, item, pane))
 
   // The cursor steps over the heading.
   is_past_heading = after > heading or (after == heading and before > heading and heading > 0)
   app.species_cursor = if is_past_heading { after - 1 } else { after }
 }
 
-fn species_line(inquiry: Inquiry, item: Size) {
+fn species_line(inquiry: Inquiry, item: Size, pane: Pane) {
   heading = inquiry.field.matches.size
   if item < heading {
     indented(1, inquiry.key.species[inquiry.field.matches[item]].name, look.strong)
   } else if item == heading {
     ui.label("── if one answer is wrong ──", style: look.dim, align: :center)
   } else {
-    miss = inquiry.field.near_misses[item - heading - 1]
-    indented(1, inquiry.key.species[miss.row].name, look.dim)
-    indented(3, wording.disagreement(inquiry, miss), look.dim)
+    near_miss(inquiry, inquiry.field.near_misses[item - heading - 1], pane)
   }
 }
 
-fn indented(columns: Size, text: Str, style: Style) {
-  ui.column(padding: (columns, 0), () => ui.text(text, style: style))
+// The list scrolls by whole entries, so the end of one that's taller than the pane could never be
+// seen. Each part of such an entry is cut short instead. The comparison has them in full.
+fn near_miss(inquiry: Inquiry, miss: NearMiss, pane: Pane) {
+  name = inquiry.key.species[miss.row].name
+  whole = wording.disagreement(inquiry, miss)
+  if pane.rows_for(1, name) + pane.rows_for(3, whole) <= pane.rows or pane.rows < 3 {
+    indented(1, name, look.dim)
+    indented(3, whole, look.dim)
+    return
+  }
+
+  (recorded, said) = wording.two_sides(inquiry, miss)
+  name_rows = min(pane.rows_for(1, name), pane.rows / 3)
+  said_rows = min(pane.rows_for(3, said), (pane.rows - name_rows) / 2)
+  indented(1, name, look.dim, :at_most(name_rows))
+  indented(3, recorded, look.dim, :at_most(pane.rows - name_rows - said_rows))
+  indented(3, said, look.dim, :at_most(said_rows))
+}
+
+// Returns how many rows this text takes when it's indented, beside the list's scroll bar.
+fn Pane.rows_for(self, indent: Size, text: Str) -> Size {
+  tui.wrap([Run { text }], max(@columns - 2 * indent - 1, 1)).size
+}
+
+fn indented(columns: Size, text: Str, style: Style, height: ui.Length = :auto) {
+  ui.column(height: height, padding: (columns, 0), () => ui.text(text, style: style))
 }
 
 fn question(edit app: App) {

@@ -21,10 +21,16 @@ pub fn cell(key: Key, row: Size, column: Size) -> Text {
   listed.map(choice => key.traits[column].choices[choice]).join(" or ")
 }
 
-pub fn disagreement(inquiry: Inquiry, miss: NearMiss) -> Text {
+// Returns what the table records, and what was answered.
+pub fn two_sides(inquiry: Inquiry, miss: NearMiss) -> (Text, Text) {
   key = inquiry.key.value
   said = reply(key, miss.column, inquiry.replies[miss.column])
-  "{key.traits[miss.column].name}: {cell(key, miss.row, miss.column)} (you said {said})"
+  ("{key.traits[miss.column].name}: {cell(key, miss.row, miss.column)}", "(you said {said})")
+}
+
+pub fn disagreement(inquiry: Inquiry, miss: NearMiss) -> Text {
+  (recorded, said) = two_sides(inquiry, miss)
+  "{recorded} {said}"
 }
 
 pub fn matches(count: Int) -> Text { count.with_noun("match", "matches") }
