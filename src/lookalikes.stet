@@ -11,10 +11,15 @@ pub table Contrast | mark: Str {
   same             | "="
 }
 
+// A blank never tells two species apart, and nor does a trait in which they share a value.
+spec fn tells_apart(a: [Size], b: [Size]) -> Bool {
+  a.size > 0 and b.size > 0 and every choice in a { not b.has(choice) }
+}
+
 pub fn contrast(a: [Size], b: [Size]) -> Contrast {
-  // A blank never tells two species apart, and nor does a trait in which they share a value.
-  claim (result is :apart)
-    == (a.size > 0 and b.size > 0 and every choice in a { not b.has(choice) })
+  claim (result is :apart) == tells_apart(a, b)
+  claim (result is :unknown) == (a.size == 0 or b.size == 0)
+  claim (result is :same) == (a.size > 0 and a == b)
 
   if a.is_empty() or b.is_empty() { return :unknown }
   if not a.any(choice => b.has(choice)) { return :apart }
@@ -33,6 +38,12 @@ pub fn contrasts(key: Key, one: Size, other: Size) -> List<(Size, Contrast)> {
 }
 
 pub fn traits_apart(key: Key, one: Size, other: Size) -> Int {
+  require one < key.species.size, other < key.species.size
+  claim result == range_list(0, key.traits.size).count(column => {
+    0 <= column < key.traits.size
+      and tells_apart(key.species[one].cells[column], key.species[other].cells[column])
+  })
+
   var count = 0
   for column, cell in key.species[one].cells {
     if contrast(cell, key.species[other].cells[column]) is :apart { count += 1 }

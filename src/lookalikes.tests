@@ -1,3 +1,6 @@
+import random
+import ./key_file
+import ./model { Said, Sheet }
 import ./samples { key_of }
 
 test "the traits that tell two species apart come first" {
@@ -14,4 +17,17 @@ test "species that remain come before closer ones that don't" {
   inquiry.reply(0, :chose(0))
   inquiry.reply(1, :chose(0))
   expect of(inquiry, 3) == [4, 2, 1, 0]
+}
+
+test "every other species is a lookalike once, in a plain model's order" (seed: u64) {
+  var rng = random.new(seed)
+  sheet = Sheet.random(edit rng)
+  var inquiry = Inquiry.new(key_file.parse(sheet.csv())), said = List<Said>()
+  for column in 0..sheet.traits.size {
+    first = sheet.choices(column).first()
+    if first is not none { inquiry.reply(column, :chose(0)) }
+    said.push(if first is some(value) { :value(value) } else { :nothing })
+  }
+
+  for row in 0..sheet.species.size { expect of(inquiry, row) == sheet.lookalikes(said, row) }
 }

@@ -103,4 +103,19 @@ pub fn Sheet.suggestion(self, said: [Said]) -> Size? {
   @best_question(said, @rows_missing(said, 0)) else @best_question(said, @remaining(said))
 }
 
+pub fn Sheet.lookalikes(self, said: [Said], row: Size) -> List<Size> {
+  up_to(@species.size)
+    .filter(other => other != row)
+    .sorted_by(other => (min(@misses(said, other).size, 2), @traits_apart(row, other)))
+}
+
+// Counts the traits in which no answer would fit both species.
+fn Sheet.traits_apart(self, one: Size, other: Size) -> Int {
+  up_to(@traits.size).count(column => {
+    choices = @choices(column)
+    choices.size > 0
+      and not choices.any(value => @agrees(one, column, value) and @agrees(other, column, value))
+  })
+}
+
 fn up_to(count: Size) -> List<Size> { List.filled_by(count, at => at) }
