@@ -17,6 +17,9 @@ type Pane { columns: Size, rows: Size }
 
 // This runs again after every key, so the state changes only inside handlers.
 pub fn show(edit app: App) {
+  // No screen of the practice set is drawn without its label.
+  claim if (old app).source is :practice { practice_label called }
+
   title(app.source)
   match app.screen {
     :key => key_screen(edit app)
@@ -30,12 +33,16 @@ pub fn show(edit app: App) {
 
 fn title(source: Source) {
   match source {
-    :practice => ui.label(
-      " INVENTED PRACTICE SET. Not real lichens: don't identify a specimen with it. ",
-      style: look.warning,
-    )
+    :practice => practice_label()
     :file(name) => ui.label(" Lichen key: {name}", style: look.strong)
   }
+}
+
+fn practice_label() {
+  ui.label(
+    " INVENTED PRACTICE SET. Not real lichens: don't identify a specimen with it. ",
+    style: look.warning,
+  )
 }
 
 fn key_screen(edit app: App) {

@@ -103,6 +103,13 @@ test "a screen of any size can be drawn" (columns: u8, rows: u8) {
   expect render(edit session, edit app).rows == rows
 }
 
+test "the practice label comes first on every page, however small the terminal" {
+  size = (each(10, 24, 40, 80), each(1, 2, 3, 8, 24))
+  var app = practice_app(), session = ui.Session.new(size)
+  session.send_keys(each("", "1", "c", "e", "?"))
+  expect render(edit session, edit app).text().starts_with(" INVENTED")
+}
+
 test "a long choice wraps between its words" {
   app = app_for("Species,Rim\nExplanation,The edge.\nA,{"crinkled ".repeat(12)}\nB,flat")
   expect screen_after(app, "").count("crinkled") == 12
