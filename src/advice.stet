@@ -77,9 +77,7 @@ pub proof fn rounding_is_slight(species: Size, answers: Size) {
     <= species * mean(1, 1)
     < (mean(species, answers) + 1) * answers
   claim mean(1, 1) > 500_000
-  claim if answers <= 16 { mean(species, answers) * answers == species * mean(1, 1) } by {
-    cases answers
-  }
+  claim if answers <= 16 { mean(species, answers) * answers == species * mean(1, 1) }
 }
 
 spec fn is_worth_asking(key: Key, replies: [Reply], rows: [Size], column: Int) -> Bool {

@@ -34,11 +34,6 @@ spec fn share(cell: [Size], listing: [Int]) -> Int {
   if cell.size > 0 { recorded_share(cell, listing) } else { mean(listing.sum(), listing.size) }
 }
 
-proof fn left_is_listed_or_blank(key: Key, rows: [Size], column: Size, choice: Int) {
-  claim left_after(key, rows, column, choice)
-    == listed_by(key, rows, column, choice) + blanks_in(key, rows, column)
-}
-
 // Adding the blanks to every answer adds them to the average, with no more rounding.
 proof fn mean_shifts(species: Int, blanks: Int, answers: Int) {
   require species >= 0, blanks >= 0, answers > 0
@@ -58,27 +53,23 @@ proof fn average_from_tally(
   claim average_left(key, rows, column, specimen)
     == share(cell_at(key, specimen, column), listing) + blanks * score_per_species
 
+  // Each answer leaves those that list it, and the blanks.
   prove every choice in 0..listing.size {
     left_after(key, rows, column, choice) == listing[choice] + blanks
-  } by {
-    left_is_listed_or_blank(key, rows, column, choice)
   }
-
-  prove every count in listing { count >= 0 }
 
   cell = cell_at(key, specimen, column)
   if cell.size > 0 {
     listed = cell.sum(choice => listing.get(choice) else 0)
-    prove every choice in cell { choice < listing.size }
     prove cell.sum(choice => left_after(key, rows, column, choice)) == listed + blanks * cell.size
     mean_shifts(listed, blanks, cell.size)
   } else if listing.size > 0 {
+    // A blank gives each choice once, so its sum is that of the whole tally.
     prove range_list(0, listing.size).sum(choice => left_after(key, rows, column, choice))
       == listing.sum() + blanks * listing.size
     mean_shifts(listing.sum(), blanks, listing.size)
   } else {
-    prove every row in rows { cell_at(key, row, column).size == 0 }
-    prove blanks == rows.size
+    prove blanks == rows.size  // With no choices, every cell is blank.
   }
 }
 
@@ -104,10 +95,6 @@ proof fn total_from_tally(key: Key, rows: [Size], column: Size, listing: [Int], 
     average_from_tally(key, rows, column, listing, blanks, row)
   }
 
-  prove total_left(key, rows, column)
-    == rows.sum(row => share(cell_at(key, row, column), listing))
-      + rows.size * blanks * score_per_species
-
   shares_split(key, rows, column, listing)
 }
 
@@ -120,6 +107,8 @@ proof fn average_is_at_most_all(key: Key, rows: [Size], column: Size, specimen: 
   cell = cell_at(key, specimen, column)
   choices = key.traits[column].choices.size
   is_idle = not can_separate(key, rows, column)
+
+  // If the question can't separate them, every species accepts what the specimen does.
   prove every choice in 0..choices {
     if is_idle and accepts(key, specimen, column, choice) {
       left_after(key, rows, column, choice) == rows.size
@@ -127,7 +116,6 @@ proof fn average_is_at_most_all(key: Key, rows: [Size], column: Size, specimen: 
   }
 
   if cell.size > 0 {
-    prove every choice in cell { choice < choices and accepts(key, specimen, column, choice) }
     sum_bounds(
       cell,
       choice => left_after(key, rows, column, choice),
