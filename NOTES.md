@@ -24,6 +24,8 @@
 - Of equally good questions, the one that comes first in the table is suggested. Both groups of
   species are listed in the table's order, and a trait's choices in the order they first appear.
 - An answer or a skip moves on to the suggested question. If there's none, the cursor stays.
+- Undo returns to the question that it takes back, or to the first trait if it undoes starting over.
+- The list of species goes back to its top whenever a reply is given or taken back.
 - Choices are offered up to nine at a time, and fewer if together they are over 320 columns long.
 - A near miss that's taller than its pane has its name, its values and the answer each cut short.
   Comparing it shows them in full.

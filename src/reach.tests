@@ -153,3 +153,11 @@ test "the answer stays in sight as a disagreement outgrows the pane" {
   shown = panes(last_near_miss(values)).1
   expect shown.contains("S1 Rim: ab") and shown.ends_with("(you said rock)")
 }
+
+test "the species go back to the top when the answers change, so that the matches are in sight" {
+  scrolled = "1\t{down.repeat(20)}"
+  first = "Goblin's marmalade"
+  expect not screen_after(practice_app(), scrolled).contains(first)
+  expect panes(screen_after(practice_app(), scrolled + each("1", "s", "u", "r"))).1
+    .starts_with(first)
+}
