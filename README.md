@@ -36,17 +36,44 @@ Save a spreadsheet as CSV in UTF-8, with commas, semicolons or tabs. This one is
 [The practice set](src/invented-practice-set.csv) is a longer example.
 
 ## What's proved
-For every table and every set of answers:
-- One wrong answer never loses the right lichen, and a blank never counts against a species.
+These hold for every table and every set of answers. The proofs start from the table as it was read,
+stop at the program's state, before it's drawn, and don't rule out a panic.
+- One wrong answer never loses the right lichen. An answer about a trait that's blank for a species
+  never changes where that species stands.
 - The matches are exactly the species that disagree with no answer. The near misses are exactly
-  those that disagree with one, and each is paired with that answer.
-- The suggested question is unanswered and unskipped, can separate the candidates, and has the best
-  score of those that can. There's no suggestion exactly when no such question is left.
+  those that disagree with one, and each is paired with that answer. No species is listed twice,
+  and each group is in the table's order.
+- A question's score is the number of candidates expected to remain, as NOTES.md defines that. It's
+  exact unless a cell allows over 16 answers. Then that cell's average is rounded down, by less than
+  two millionths of a species.
+- The suggested question is unanswered and unskipped, and can separate the candidates. No open
+  question has a better score, and a tie goes to the first that can separate them. There's no
+  suggestion exactly when no open question can separate the species that remain.
 - Two answers to different questions give the same species and the same suggestion in either order,
-  since the result depends only on the present answers. Undoing an answer restores what was there.
-- A trait counts as telling two lookalikes apart only if both record it and they share no value.
+  since the result depends only on the present answers. Undoing an answer, a skip, a clearing or a
+  fresh start restores the replies, the species and the suggestion.
+- Choosing one of the choices on offer records that choice, for the question being asked. That, a
+  skip or a clearing changes no other reply. Which key does which is only tested.
+- The summary below the species is always that of the present answers. Its words are only tested.
+- A trait counts as telling two lookalikes apart exactly when both record it and they share no value.
+- Every page of a table that was opened as the practice set calls for its label. That the practice
+  set is opened so, and that the label can be seen, are only tested.
 
 ## What's only tested
-That the score is the number of species expected to remain is tested against a plain model. Reading
-the table, the wording, the keys, the order of lookalikes and all that's drawn, including the
-practice label, are tested too. A script plays the built program on 20,000 species and 100 traits.
+[A plain model](src/model.tests), which shares no code with the program, is compared with it on
+random tables:
+- After each of a run of mixed keys, the screen has the model's answers, species, disagreements and
+  question. A digit is taken to mean the choice that was drawn beside it.
+- The summary gives the model's suggestion and estimate, and says when nothing left can separate
+  the candidates. Lookalikes come in the model's order.
+- At 80 by 24, the arrows reach each species that remains, with its disagreement.
+
+Other tests at that size check that each choice is shown in full beside its digit, for choices of up
+to 300 columns, and that a disagreement too tall for its pane keeps the start of both sides. A smaller
+terminal, or longer text, may cut them off. Reading and refusing tables, the comparison, the help and
+the practice label have their own tests. A script plays the built program on 20,000 species and 100
+traits.
+
+## What's checked as it runs
+When a table is opened, each species is checked to have one cell for each trait, and each cell to
+name only that trait's choices, with no repeats. Positions and sums are checked where they're used.
