@@ -79,6 +79,12 @@ test "a trait that's blank throughout has nothing to choose" {
   expect screen.contains("records nothing") and screen.contains("Nothing left can separate these 2")
 }
 
+test "a zero-width space, as pasted from a web page, doesn't count against a species" {
+  text = "Species,Color,Form\nExplanation,Dry.,Shape.\nA,gray,leafy\nB,\u{200b},leafy\u{200b}\n"
+    + "C,pink,crusty"
+  expect screen_after(app_for(text), "11").contains("2 matches, 0 near misses")
+}
+
 test "the species cursor steps over the heading" {
   for (keys, name) in [("2\t{down}{down}", "Alpha"), ("2\t{down}{down}{up}", "Delta")] {
     var app = app_for(small)
