@@ -1,3 +1,6 @@
+import random
+import ./model { Sheet }
+
 const top = "Species,Color,Surface\nExplanation,When dry.,What it grows on.\n"
 
 fn cells_of(rows: Str) -> List<List<Cell>> { parse("{top}{rows}").species.map(one => one.cells) }
@@ -64,6 +67,57 @@ test "each cell reads back as the values that were written in it" (written: List
     found = key.species[row + 1].cells[0].map(choice => key.traits[0].choices[choice])
     expect Set.of(found) == Set.of(colors.map(color => "{color.name}"))
   }
+}
+
+// A soft hyphen, a zero-width space, two joiners, a direction mark, a byte-order mark and a
+// variation selector.
+const invisibles = "\u{ad}\u{200b}\u{200d}\u{2060}\u{200e}\u{feff}\u{fe0f}"
+
+fn with_invisibles(edit rng: random.Rng, text: Str) -> Text {
+  var mixed = ""
+  unseen = invisibles.char_list()
+  for c in text.chars {
+    while rng.below(4) == 0 { mixed.push_char(unseen[rng.below(unseen.size)]) }
+    mixed.push_char(c)
+  }
+
+  mixed
+}
+
+fn as_seen(text: Str) -> Text {
+  var seen = ""
+  for c in text.chars {
+    if not invisibles.contains("{c}") { seen.push_char(c) }
+  }
+
+  seen.words().list().join(" ")
+}
+
+// Returns all that a user can see of a table, or of the reason that it's refused.
+fn outcome(text: Str) -> Text {
+  key = parse(text) catch e { return as_seen("{e}".replace("\"", "")) }
+  traits = key.traits.map(one => {
+    (as_seen(one.name), as_seen(one.explanation), one.choices.map(choice => as_seen(choice)))
+  })
+
+  species = key.species.map(one => (as_seen(one.name), as_seen(one.notes), copy one.cells))
+  "{traits} {species}"
+}
+
+test "two tables that look the same are read the same" (seed: u64) {
+  var rng = random.new(seed)
+  text = [
+    Sheet.random(edit rng).csv(),
+    "Species,Color,,Notes\nExplanation,Dry.,,\n , ,,\nA, pale  gray | ,,\nB,?,,Rare.\nC,Pale gray,,",
+    "{top}One,gray,\n,gray,\n",
+    "Species,Color\nExplanation, \nOne,gray",
+  ][rng.below(4)]
+  expect outcome(with_invisibles(edit rng, text)) == outcome(text)
+}
+
+test "a name that only differs invisibly is a repeat" {
+  expect parse("{top}One,,\nOn\u{ad}e,,") fails Problem.repeated_species(4, _)
+  expect parse("Species,Color,Color\u{200b}") fails Problem.repeated_trait(_)
 }
 
 test "no text causes a panic" (text: Text) {
