@@ -37,5 +37,7 @@
 - A species' lookalikes are all the others: matches, then near misses, then those ruled out. Within
   each, the one that the fewest traits tell apart comes first.
 - A cell with `?` among its values is blank. Empty rows and empty columns are ignored.
+- Invisible characters, such as a zero-width space or a soft hyphen, don't make a name or a value
+  different, and a cell that has nothing else is blank.
 - A table is refused, with the reason and exit code 1, if it has no traits or no species, if a name
   is missing or repeated, or if a row has more or fewer cells than the first.

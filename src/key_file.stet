@@ -36,7 +36,7 @@ type Row { line: Int, cells: List<Text> }
 // Which of the file's columns hold traits, and which holds the notes.
 type Layout { traits: List<Size>, notes: Size? }
 
-// The values that one trait has had so far. Spellings that differ only in case are one choice.
+// The values that one trait has had so far. Those with the same `spelling` are one choice.
 type Choices { names: List<Text> = [], positions: Map<Text, Size> = Map() }
 
 pub fn parse(text: Str) -> Key {
@@ -44,7 +44,7 @@ pub fn parse(text: Str) -> Key {
   header = rows.first() else fail Problem.no_traits
   layout = layout_of(header, rows)
   explanations = rows.get(1) else fail Problem.no_explanations
-  if unicode.name_key(explanations.cells[0]) is not "explanation" | "explanations" {
+  if spelling(explanations.cells[0]) is not "explanation" | "explanations" {
     fail Problem.no_explanations
   }
 
@@ -71,7 +71,7 @@ pub fn parse(text: Str) -> Key {
 fn read_rows(text: Str) -> List<Row> {
   var reader = csv.reader(text, separator_of(text)), rows = List<Row>()
   while reader.next() {
-    cells = reader.row.map(cell => unicode.words(cell).join(" "))
+    cells = reader.row.map(cell => tidy(cell))
     if cells.all(cell => cell.is_empty()) { continue }
     if rows.first() is some(header) and cells.size != header.cells.size {
       fail Problem.wrong_width(reader.line, cells.size, header.cells.size)
@@ -81,6 +81,21 @@ fn read_rows(text: Str) -> List<Row> {
   }
 
   rows
+}
+
+// Keeps the words that can be seen, with single spaces, so that a cell that looks blank is empty.
+fn tidy(cell: Str) -> Text {
+  unicode.words(cell).filter(word => is_visible(word)).join(" ")
+}
+
+fn is_visible(text: Str) -> Bool {
+  text.chars.any(c => not c.is_space() and not unicode.is_default_ignorable(c))
+}
+
+// Names and values are compared by this, which ignores case and invisible characters. Pasted text
+// often has those. They stay in what's shown, since some scripts need them.
+fn spelling(text: Str) -> Text {
+  unicode.name_key(unicode.split_where(text, c => unicode.is_default_ignorable(c)).join(""))
 }
 
 // The separator is whichever follows the table's first cell.
@@ -98,7 +113,7 @@ fn layout_of(header: Row, rows: [Row]) -> Layout {
     // Spreadsheets often save empty columns.
     if rows.all(row => row.cells[at].is_empty()) { continue }
 
-    name = unicode.name_key(header.cells[at])
+    name = spelling(header.cells[at])
     if name.is_empty() { fail Problem.unnamed_trait(at + 1) }
     if not seen.add(name) { fail Problem.repeated_trait(header.cells[at]) }
     if name == "notes" { layout.notes = at } else { layout.traits.push(at) }
@@ -115,7 +130,7 @@ fn read_species(rows: [Row], layout: Layout, edit choices: [Choices]) -> List<Sp
   for row in rows {
     name = row.cells[0]
     if name.is_empty() { fail Problem.unnamed_species(row.line) }
-    if not seen.add(unicode.name_key(name)) { fail Problem.repeated_species(row.line, name) }
+    if not seen.add(spelling(name)) { fail Problem.repeated_species(row.line, name) }
 
     var cells = List<Cell>()
     for column, at in layout.traits { cells.push(choices[column].read_cell(row.cells[at])) }
@@ -128,20 +143,21 @@ fn read_species(rows: [Row], layout: Layout, edit choices: [Choices]) -> List<Sp
 
 // A question mark means that the value isn't known, so the cell is blank even if it has others.
 fn Choices.read_cell(edit self, text: Str) -> Cell {
-  values = text.split('|').map(value => value.trim()).filter(value => not value.is_empty())
-  var listed = List<Size>()
+  values = text.split('|').map(value => value.trim()).filter(value => is_visible(value))
+  var listed = List<Size>(), is_unknown = false
   for value in values {
-    if value != "?" { listed.push(@position_of(value)) }
+    spelled = spelling(value)
+    if spelled == "?" { is_unknown = true } else { listed.push(@position_of(value, spelled)) }
   }
 
-  if values.has("?") { return [] }
+  if is_unknown { return [] }
   listed.sort()
   listed.dedup()
   listed
 }
 
-fn Choices.position_of(edit self, value: Str) -> Size {
-  position = @positions.get_or_insert(unicode.name_key(value), @names.size)
+fn Choices.position_of(edit self, value: Str, spelled: Str) -> Size {
+  position = @positions.get_or_insert(spelled, @names.size)
   if position == @names.size { @names.push(value) }
   position
 }

@@ -95,7 +95,14 @@ fn as_seen(text: Str) -> Text {
 
 // Returns all that a user can see of a table, or of the reason that it's refused.
 fn outcome(text: Str) -> Text {
-  key = parse(text) catch e { return as_seen("{e}".replace("\"", "")) }
+  key = parse(text) catch e {
+    // A message spells out a name's invisible characters, so the name itself is compared.
+    return match e {
+      Problem(:unexplained_trait(name)) => "{as_seen(name)} isn't explained"
+      else => "{e}"
+    }
+  }
+
   traits = key.traits.map(one => {
     (as_seen(one.name), as_seen(one.explanation), one.choices.map(choice => as_seen(choice)))
   })
