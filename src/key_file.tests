@@ -40,6 +40,11 @@ test "what a spreadsheet adds is ignored" {
   expect parse(saved) == parse(plain)
 }
 
+test "a table may start in a spreadsheet's second column" {
+  expect parse(",Species,Color\n,Explanation,Dry.\n,One,gray")
+    == parse("Species,Color\nExplanation,Dry.\nOne,gray")
+}
+
 test "a table that could be misread is refused" {
   expect parse(each("", "Species\nExplanation\nOne", "Species,Notes")) fails Problem.no_traits
   expect parse(each("Species,Color", "Species,Color\nOne,gray")) fails Problem.no_explanations
