@@ -132,6 +132,30 @@ test "a name that only differs invisibly is a repeat" {
   expect parse("Species,Color,Color\u{200b}") fails Problem.repeated_trait(_)
 }
 
+// Saves these rows as a spreadsheet might, with empty rows and columns anywhere.
+fn as_saved(edit rng: random.Rng, take rows: List<List<Text>>) -> Text {
+  for _ in 0..rng.below(4) {
+    at = rng.below(rows[0].size + 1)
+    for edit row in rows { row.insert(at, "") }
+  }
+
+  for _ in 0..rng.below(4) {
+    rows.insert(rng.below(rows.size + 1), List.filled(rows[0].size, ""))
+  }
+
+  separators: List<csv.Separator> = [',', ';', '\t']
+  line_ending: csv.LineEnding = if rng.below(2) == 0 { :lf } else { :crlf }
+  var writer = csv.Writer.for_programs(separators[rng.below(3)], line_ending)
+  for row in rows { writer.write_row(row) }
+  ["", "\u{feff}"][rng.below(2)] + writer.take_text()
+}
+
+test "a table is read the same however a spreadsheet saves it" (seed: u64) {
+  var rng = random.new(seed)
+  plain = Sheet.random(edit rng).csv()
+  expect parse(as_saved(edit rng, csv.rows(plain, ','))) == parse(plain)
+}
+
 test "no text causes a panic" (text: Text) {
   _ = parse(text) catch _ {}
   _ = parse("{top}{text}") catch _ {}
