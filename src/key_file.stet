@@ -33,8 +33,8 @@ pub Problem is Shown {
 
 type Row { line: Int, cells: List<Text> }
 
-// Which of the file's columns hold traits, and which holds the notes.
-type Layout { traits: List<Size>, notes: Size? }
+// Which of the file's columns hold the species' names, the traits and the notes.
+type Layout { names: Size, traits: List<Size>, notes: Size? }
 
 // The values that one trait has had so far. Those with the same `spelling` are one choice.
 type Choices { names: List<Text> = [], positions: Map<Text, Size> = Map() }
@@ -44,7 +44,7 @@ pub fn parse(text: Str) -> Key {
   header = rows.first() else fail Problem.no_traits
   layout = layout_of(header, rows)
   explanations = rows.get(1) else fail Problem.no_explanations
-  if spelling(explanations.cells[0]) is not "explanation" | "explanations" {
+  if spelling(explanations.cells[layout.names]) is not "explanation" | "explanations" {
     fail Problem.no_explanations
   }
 
@@ -108,11 +108,14 @@ fn separator_of(text: Str) -> csv.Separator {
 }
 
 fn layout_of(header: Row, rows: [Row]) -> Layout {
-  var layout = Layout { traits: [], notes: none }, seen = Set<Text>()
-  for at in 1..header.cells.size {
-    // Spreadsheets often save empty columns.
-    if rows.all(row => row.cells[at].is_empty()) { continue }
+  // Spreadsheets often save empty columns.
+  var used = List<Size>()
+  for at in 0..header.cells.size {
+    if rows.any(row => not row.cells[at].is_empty()) { used.push(at) }
+  }
 
+  var layout = Layout { names: used[0], traits: [], notes: none }, seen = Set<Text>()
+  for at in used[1..] {
     name = spelling(header.cells[at])
     if name.is_empty() { fail Problem.unnamed_trait(at + 1) }
     if not seen.add(name) { fail Problem.repeated_trait(header.cells[at]) }
@@ -128,7 +131,7 @@ fn read_species(rows: [Row], layout: Layout, edit choices: [Choices]) -> List<Sp
 
   var species = List<Species>(), seen = Set<Text>()
   for row in rows {
-    name = row.cells[0]
+    name = row.cells[layout.names]
     if name.is_empty() { fail Problem.unnamed_species(row.line) }
     if not seen.add(spelling(name)) { fail Problem.repeated_species(row.line, name) }
 
