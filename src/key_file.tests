@@ -45,6 +45,12 @@ test "a table may start in a spreadsheet's second column" {
     == parse("Species,Color\nExplanation,Dry.\nOne,gray")
 }
 
+test "a comma in the first heading doesn't hide the separator" {
+  text = "{each("Genus, species", "\"Genus, species\"")};Color\nExplanation;Dry.\nOne;gray"
+  expect parse(text.replace(";", each(";", "\t")))
+    == parse("Species,Color\nExplanation,Dry.\nOne,gray")
+}
+
 test "a table that could be misread is refused" {
   expect parse(each("", "Species\nExplanation\nOne", "Species,Notes")) fails Problem.no_traits
   expect parse(each("Species,Color", "Species,Color\nOne,gray")) fails Problem.no_explanations
