@@ -162,6 +162,25 @@ test "a table is read the same however a spreadsheet saves it" (seed: u64) {
   expect parse(as_saved(edit rng, csv.rows(plain, ','))) == parse(plain)
 }
 
+test "any cell may have a separator or a quote in it" (seed: u64) {
+  var rng = random.new(seed)
+  var rows = csv.rows(Sheet.random(edit rng).csv(), ',')
+  marks = ["", "", ", a", "; b", "\tc", " \"d\"", "\ne"]
+  for edit row in rows {
+    for edit cell in row {
+      if cell != "Explanation" { cell.add(marks[rng.below(marks.size)]) }
+    }
+  }
+
+  saved = as_saved(edit rng, rows)
+
+  // The first heading isn't part of the key, and with a plain one the separator is in no doubt.
+  rows[0][0] = "Species"
+  var plain = csv.Writer.for_programs(',')
+  for row in rows { plain.write_row(row) }
+  expect parse(saved) == parse(plain.take_text())
+}
+
 test "no text causes a panic" (text: Text) {
   _ = parse(text) catch _ {}
   _ = parse("{top}{text}") catch _ {}
