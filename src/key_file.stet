@@ -40,13 +40,11 @@ type Layout { names: Size, traits: List<Size>, notes: Size? }
 type Choices { names: List<Text> = [], positions: Map<Text, Size> = Map() }
 
 pub fn parse(text: Str) -> Key {
-  rows = read_rows(text)
+  rows = read_rows(text, separator_of(text))
   header = rows.first() else fail Problem.no_traits
   layout = layout_of(header, rows)
   explanations = rows.get(1) else fail Problem.no_explanations
-  if spelling(explanations.cells[layout.names]) is not "explanation" | "explanations" {
-    fail Problem.no_explanations
-  }
+  if not says_explanation(explanations.cells[layout.names]) { fail Problem.no_explanations }
 
   if layout.traits.first_where(at => explanations.cells[at].is_empty()) is some(at) {
     fail Problem.unexplained_trait(header.cells[at])
@@ -66,11 +64,13 @@ pub fn parse(text: Str) -> Key {
   Key { traits, species }
 }
 
+fn says_explanation(cell: Str) -> Bool { spelling(cell) is "explanation" | "explanations" }
+
 // Returns the rows that have anything in them. A short row is refused and not padded, because a
 // missing comma would put its values under the wrong traits.
-fn read_rows(text: Str) -> List<Row> {
-  var reader = csv.reader(text, separator_of(text)), rows = List<Row>()
-  while reader.next() {
+fn read_rows(text: Str, separator: csv.Separator, max_rows: Int = Int.max_value()) -> List<Row> {
+  var reader = csv.reader(text, separator), rows = List<Row>()
+  while rows.size < max_rows and reader.next() {
     cells = reader.row.map(cell => tidy(cell))
     if cells.all(cell => cell.is_empty()) { continue }
     if rows.first() is some(header) and cells.size != header.cells.size {
@@ -98,8 +98,17 @@ fn spelling(text: Str) -> Text {
   unicode.name_key(unicode.split_where(text, c => unicode.is_default_ignorable(c)).join(""))
 }
 
-// The separator is whichever follows the table's first cell.
+const separators: List<csv.Separator> = [',', ';', '\t']
+
+// The separator is the one with which the second row begins with Explanation.
 fn separator_of(text: Str) -> csv.Separator {
+  for separator in separators {
+    top = read_rows(text, separator, max_rows: 2) catch _ { continue }
+    label = top.get(1)?.cells.first_where(cell => not cell.is_empty()) else continue
+    if says_explanation(label) { return separator }
+  }
+
+  // The table will be refused. The first of them in the text is likeliest to give the true reason.
   match text.bytes.first_where(byte => byte is ',' | ';' | '\t') {
     some(';') => ';'
     some('\t') => '\t'

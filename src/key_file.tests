@@ -65,6 +65,12 @@ test "a table that could be misread is refused" {
   expect parse("{top}\"One,,") fails csv.ParseError { kind: :unclosed_quote, .. }
 }
 
+test "a table's mistake is named, whichever separator it has" {
+  separator = each(",", ";", "\t")
+  expect parse("Species,Color\nOne,gray".replace(",", separator)) fails Problem.no_explanations
+  expect parse("{top}One,bark".replace(",", separator)) fails Problem.wrong_width(3, 2, 3)
+}
+
 type Color = gray | orange | green
 
 test "each cell reads back as the values that were written in it" (written: List<List<Color>>) {
@@ -149,9 +155,9 @@ fn as_saved(edit rng: random.Rng, take rows: List<List<Text>>) -> Text {
     rows.insert(rng.below(rows.size + 1), List.filled(rows[0].size, ""))
   }
 
-  separators: List<csv.Separator> = [',', ';', '\t']
+  allowed: List<csv.Separator> = [',', ';', '\t']
   line_ending: csv.LineEnding = if rng.below(2) == 0 { :lf } else { :crlf }
-  var writer = csv.Writer.for_programs(separators[rng.below(3)], line_ending)
+  var writer = csv.Writer.for_programs(allowed[rng.below(3)], line_ending)
   for row in rows { writer.write_row(row) }
   ["", "\u{feff}"][rng.below(2)] + writer.take_text()
 }
