@@ -154,6 +154,27 @@ test "the answer stays in sight as a disagreement outgrows the pane" {
   expect shown.contains("S1 Rim: ab") and shown.ends_with("(you said rock)")
 }
 
+// Skips four traits that could separate the two matches, and answers the last. Then it goes to the
+// last near miss, while Habitat is the suggested question. `more` is added to every name.
+fn after_skipping(more: Str, habitats: [Text]) -> Text {
+  var text = "Species"
+  for name in ["K", "C", "P", "UV", "Habitat", "Form"] { text.add(",{name}{more}") }
+  text.add("\nExplanation{",{"Look closely. ".repeat(30)}".repeat(6)}")
+  text.add("\nS0{more},a,a,a,a,{habitats[0]},leafy\nS1{more},b,b,b,b,{habitats[0]},leafy")
+  for row, habitat in habitats[1..] { text.add("\nN{row}{more},a,a,a,a,{habitat},crusty") }
+
+  var keys = ""
+  for column in 0..4 { keys.add("{up.repeat(6)}{down.repeat(column)}s") }
+  screen_after(app_for(text), "{keys}{down.repeat(6)}1\t{down.repeat(habitats.size + 1)}")
+}
+
+test "skipping traits that have long names leaves room to name a disagreement" {
+  more = " of the upper surface near the center of the thallus when the specimen is dry and seen "
+    + "under a hand lens"
+  habitats = List.filled_by(7, number => "bark of broadleaved trees in old park {number}")
+  expect panes(after_skipping(more, habitats)).1.ends_with("(you said leafy)")
+}
+
 test "the species go back to the top when the answers change, so that the matches are in sight" {
   scrolled = "1\t{down.repeat(20)}"
   first = "Goblin's marmalade"
