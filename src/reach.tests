@@ -175,6 +175,23 @@ test "skipping traits that have long names leaves room to name a disagreement" {
   expect panes(after_skipping(more, habitats)).1.ends_with("(you said leafy)")
 }
 
+test "however long the names, the summary, a choice and a disagreement are shown" (seed: u64) {
+  set_time_limit(120s)
+  var rng = random.new(seed)
+  habitats = random_choices(edit rng)
+  if habitats.size < 2 { return }
+
+  screen = after_skipping(" of the lobes".repeat(rng.below(40)), habitats)
+  expect closed_up(screen).contains("Nothing left can separate these 2 matches.")
+  expect closed_up(screen).contains("What you skipped could help: K")
+  expect closed_up(screen).contains("and 1 more. Suggested: Habitat")
+  expect squeezed(screen).contains(squeezed("1{habitats[0]}"))
+
+  shown = panes(screen).1
+  expect shown.contains("N{habitats.size - 2}") and shown.contains("Form")
+  expect shown.ends_with("(you said leafy)")
+}
+
 test "the species go back to the top when the answers change, so that the matches are in sight" {
   scrolled = "1\t{down.repeat(20)}"
   first = "Goblin's marmalade"
