@@ -31,6 +31,7 @@
   Comparing it shows them in full.
 - A skipped question isn't suggested again, but it can still be answered. When only skipped
   questions could separate the candidates, the key names up to three of them.
+- The summary cuts a name short at 60 columns, or at 30 in its list of skipped questions.
 - A question counts as separating a species from one that leaves it blank, if some answer would
   count against the first.
 - Starting over can be undone. Answers aren't saved when the program ends.

@@ -1,4 +1,5 @@
 // Puts the state of an inquiry into words.
+import unicode
 import ./advice
 import ./field { NearMiss, Reply }
 import ./inquiry { Inquiry }
@@ -6,6 +7,10 @@ import ./key { Key }
 
 // How many skipped traits the summary names. A longer list would push the species off the screen.
 const max_named = 3
+
+// So would long names. In the summary, these are the most columns that one may take.
+const max_name_columns = 60
+const max_skipped_name_columns = 30
 
 pub fn reply(key: Key, column: Size, given: Reply) -> Text {
   match given {
@@ -43,7 +48,8 @@ pub fn summary(inquiry: Inquiry) -> Text {
   match inquiry.advice {
     :narrow(column) => {
       left = advice.expected_left(key, found, column).to_fixed(1)
-      "Suggested: {key.traits[column].name}. It should leave about {left} of {matches(found.size)}."
+      name = shortened(key.traits[column].name)
+      "Suggested: {name}. It should leave about {left} of {matches(found.size)}."
     }
     :double_check(column) => {
       why = if found.is_empty() {
@@ -52,17 +58,20 @@ pub fn summary(inquiry: Inquiry) -> Text {
         "in case an answer is wrong"
       }
 
-      "{verdict(inquiry)}{skipped_hint(inquiry)} Suggested: {key.traits[column].name}, {why}."
+      name = shortened(key.traits[column].name)
+      "{verdict(inquiry)}{skipped_hint(inquiry)} Suggested: {name}, {why}."
     }
     :exhausted => "{verdict(inquiry)}{dead_end(inquiry)}{skipped_hint(inquiry)}"
   }
 }
 
+fn shortened(name: Str, columns: Int = max_name_columns) -> Text { unicode.truncate(name, columns) }
+
 // For when no open question can separate the matches.
 fn verdict(inquiry: Inquiry) -> Text {
   match inquiry.field.matches {
     [] => "No species matches every answer."
-    [row] => "One match: {inquiry.key.species[row].name}."
+    [row] => "One match: {shortened(inquiry.key.species[row].name)}."
     else => "Nothing left can separate these {matches(inquiry.field.matches.size)}."
   }
 }
@@ -86,7 +95,9 @@ fn skipped_hint(inquiry: Inquiry) -> Text {
   useful = advice.separating(key, inquiry.replies, rows, :skipped)
   if useful.is_empty() { return "" }
 
-  var names = useful.first_items(max_named).map(column => key.traits[column].name).join(", ")
+  var names = useful.first_items(max_named)
+    .map(column => shortened(key.traits[column].name, max_skipped_name_columns))
+    .join(", ")
   if useful.size > max_named { names.add(" and {useful.size - max_named} more") }
   " What you skipped could help: {names}."
 }

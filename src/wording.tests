@@ -1,4 +1,5 @@
 import random
+import extra/tui
 import ./key_file
 import ./model { Said, Sheet }
 import ./samples { key_of, replies_of }
@@ -50,6 +51,18 @@ test "a skipped question is mentioned only if it could help" {
 
 test "a long list of skipped questions is cut short" {
   expect summary_of(["a a a a a", "b b b b b"], "sssss").ends_with("trait 1, trait 2 and 2 more.")
+}
+
+test "long names are cut short, so that every summary fits in five rows" {
+  long = " of the lobes".repeat(each(4, 40))
+  text = "Species,A{long},B{long},C{long},D{long},E{long},F{long}\nExplanation,x,x,x,x,x,x\n"
+    + "One{long},a,a,a,a,a,a\nTwo{long},b,b,b,b,b,b"
+  var inquiry = Inquiry.new(key_file.parse(text))
+  for column, given in replies_of(each("......", "ssssa.", "sssssa", "ssssaa")) {
+    inquiry.reply(column, given)
+  }
+
+  expect tui.wrap([tui.Run { text: summary(inquiry) }], 78).size <= 5
 }
 
 // Answers, skips or leaves each question of the table at random.
