@@ -1,6 +1,6 @@
 // Types into the built program, PROGRAM, on a terminal of its own, and checks what it draws.
 //
-// It runs on the practice set, and then on a table with about as many species as there are lichens.
+// It runs on the practice set, and then on tables with about as many species as there are lichens.
 import exec
 import io
 import net
@@ -55,6 +55,17 @@ fn large_table() -> Text {
   text
 }
 
+// 20,000 species, of which half each have their own value for 100 traits. The others are alike, and
+// all have `cell` for those. Part tells the halves apart.
+fn half_alike_table(cell: Str) -> Text {
+  var text = "Species,Part"
+  for column in 0..100 { text.add(",Trait {column}") }
+  text.add("\nExplanation{",Look closely.".repeat(101)}")
+  for row in 0..10_000 { text.add("\nA{row},alike{",{cell}".repeat(100)}") }
+  for row in 0..10_000 { text.add("\nV{row},varied{",{row}".repeat(100)}") }
+  text
+}
+
 fn main() {
   program = settings.program("PROGRAM") else panic("PROGRAM isn't set")
   play(program, [
@@ -69,5 +80,11 @@ fn main() {
     ("", "20,000 matches"),
     ("1".repeat(30), "One match: S0. No other species remains."),
     ("c", "Lookalike 1 of 19999"),
+  ])
+
+  io.save("half.csv", half_alike_table(""))
+  play("{program} half.csv", [
+    ("", "20,000 matches"),
+    ("\x1b[H1", "Nothing left can separate these 10,000 matches."),
   ])
 }
