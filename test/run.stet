@@ -82,9 +82,12 @@ fn main() {
     ("c", "Lookalike 1 of 19999"),
   ])
 
-  io.save("half.csv", half_alike_table(""))
-  play("{program} half.csv", [
-    ("", "20,000 matches"),
-    ("\x1b[H1", "Nothing left can separate these 10,000 matches."),
-  ])
+  // Finding that a trait can't separate the species mustn't take a pass for each of its values.
+  for cell in ["a", "a|b", ""] {
+    io.save("half.csv", half_alike_table(cell))
+    play("{program} half.csv", [
+      ("", "20,000 matches"),
+      ("\x1b[H1", "Nothing left can separate these 10,000 matches."),
+    ])
+  }
 }
