@@ -164,10 +164,14 @@ fn separates(key: Key, rows: [Size], column: Size) -> Bool {
   require column < key.traits.size, rows.all(row => row < key.species.size)
   claim result == can_separate(key, rows, column)
 
-  for choice in 0..key.traits[column].choices.size {
-    if rows.any(row => allows(key.species[row].cells[column], choice))
-        and rows.any(row => not allows(key.species[row].cells[column], choice)) {
-      return true
+  // If an answer separates any two of the species, it separates one of them from the first.
+  if rows.is_empty() { return false }
+  first = key.species[rows[0]].cells[column]
+  for row in rows {
+    cell = key.species[row].cells[column]
+    if cell == first { continue }
+    for choice in 0..key.traits[column].choices.size {
+      if allows(cell, choice) != allows(first, choice) { return true }
     }
   }
 
