@@ -1,7 +1,7 @@
 // The state of the interface, and what the user can do to it.
 import unicode
 import ./field { Reply }
-import ./inquiry { Inquiry }
+import ./inquiry { Inquiry, is_one_step, undone }
 import ./key { Key, Trait }
 import ./lookalikes
 import ./wording
@@ -69,6 +69,8 @@ pub fn App.ask(edit self, column: Size) {
 }
 
 pub fn App.ask_suggested(edit self) {
+  claim @inquiry == old @inquiry
+
   if @inquiry.advice.column() is some(column) { @ask(column) }
 }
 
@@ -93,6 +95,8 @@ fn page_size(choices: [Text]) -> Size {
 }
 
 pub fn App.offer_more_choices(edit self) {
+  claim @inquiry == old @inquiry
+
   next = @first_choice + @offered_choices().size
   @first_choice = if next < @question().choices.size { next } else { 0 }
 }
@@ -105,14 +109,14 @@ pub fn App.answer(edit self, offered: Size) {
   claim @inquiry.replies[old @column] is :chose(choice)
     and (old self).question().choices[choice] == (old self).offered_choices()[offered]
     and is_only_change(old @inquiry, @inquiry, old @column, :chose(choice))
-  claim @has_moved_on_from(old @column)
+  claim @has_moved_on_from(old @column) and is_one_step(old @inquiry, @inquiry)
 
   @reply(:chose(@first_choice + offered))
 }
 
 pub fn App.skip(edit self) {
   claim is_only_change(old @inquiry, @inquiry, old @column, :skipped)
-  claim @has_moved_on_from(old @column)
+  claim @has_moved_on_from(old @column) and is_one_step(old @inquiry, @inquiry)
 
   @reply(:skipped)
 }
@@ -120,12 +124,15 @@ pub fn App.skip(edit self) {
 // Takes back the reply to the present question, and stays on it.
 pub fn App.clear(edit self) {
   claim is_only_change(old @inquiry, @inquiry, old @column, :open) and @column == old @column
+  claim is_one_step(old @inquiry, @inquiry)
 
   @record(:open)
 }
 
 // Takes back the latest change, and returns to its question.
 pub fn App.undo(edit self) {
+  claim @inquiry == undone(old @inquiry)
+
   var inquiry = @inquiry
   column = inquiry.undo() else return
   @change_to(inquiry)
@@ -134,6 +141,7 @@ pub fn App.undo(edit self) {
 
 pub fn App.start_over(edit self) {
   claim @inquiry.replies.all(reply => reply is :open) and @has_moved_on_from(old @column)
+  claim is_one_step(old @inquiry, @inquiry)
 
   var inquiry = @inquiry
   inquiry.start_over()
@@ -143,20 +151,38 @@ pub fn App.start_over(edit self) {
 
 // Sets the species under the cursor beside its closest lookalike, if there are two to compare.
 pub fn App.compare(edit self) {
+  claim @inquiry == old @inquiry
+
   row = @inquiry.field.rows().get(@species_cursor) else return
   others = lookalikes.of(@inquiry, row)
   if not others.is_empty() { @screen = :comparison(Comparison { row, others }) }
 }
 
 pub fn App.step_lookalike(edit self, step: Int) {
+  claim @inquiry == old @inquiry
+
   if edit @screen is :comparison(shown) {
     shown.at = (shown.at + step).floor_mod(shown.others.size)
   }
 }
 
-pub fn App.explain(edit self) { @screen = :explanation }
-pub fn App.show_help(edit self) { @screen = :help }
-pub fn App.go_back(edit self) { @screen = :key }
+pub fn App.explain(edit self) {
+  claim @inquiry == old @inquiry
+
+  @screen = :explanation
+}
+
+pub fn App.show_help(edit self) {
+  claim @inquiry == old @inquiry
+
+  @screen = :help
+}
+
+pub fn App.go_back(edit self) {
+  claim @inquiry == old @inquiry
+
+  @screen = :key
+}
 
 fn App.reply(edit self, given: Reply) {
   @record(given)

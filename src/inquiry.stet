@@ -24,6 +24,18 @@ pub type Inquiry {
   claim @field == Field.of(@key.value, @replies)
   claim @advice == Advice.of(@key.value, @replies, @field)
 
+pub spec fn undone(inquiry: Inquiry) -> Inquiry {
+  var earlier = copy inquiry
+  _ = earlier.undo()
+  earlier
+}
+
+// One undo gives back `before` exactly, with its own steps still to undo. A step that changes no
+// reply leaves nothing to undo.
+pub spec fn is_one_step(before: Inquiry, after: Inquiry) -> Bool {
+  if after.replies == before.replies { after == before } else { undone(after) == before }
+}
+
 pub fn Inquiry.new(take key: Key) -> Inquiry {
   claim result.key.value == old key and result.replies.all(reply => reply is :open)
 
@@ -47,7 +59,7 @@ fn with_replies(
 // Answers or skips a question, or takes it back if the reply is `:open`.
 pub fn Inquiry.reply(edit self, column: Size, reply: Reply) {
   require column < @replies.size
-  claim @key == old @key
+  claim @key == old @key and is_one_step(old self, self)
   claim every other in 0..@replies.size {
     @replies[other] == if other == column { reply } else { (old @replies)[other] }
   }
@@ -60,6 +72,7 @@ pub fn Inquiry.reply(edit self, column: Size, reply: Reply) {
 // Clears every reply, in one step that can be undone.
 pub fn Inquiry.start_over(edit self) {
   claim @key == old @key and @replies.all(reply => reply is :open)
+  claim is_one_step(old self, self)
 
   @change_to(List.filled(@replies.size, Reply.open), 0)
 }
