@@ -1,3 +1,5 @@
+import random
+import ./model { Sheet }
 import ./screens { app_for, down, frame_after, practice_app, render, screen_after, up }
 
 const small = """
@@ -101,6 +103,22 @@ test "whatever is pressed, the practice set stays labeled and nothing panics" (c
     session.send_event(events[choice % events.size])
     expect render(edit session, edit app).text().starts_with(" INVENTED PRACTICE SET")
   }
+}
+
+test "no keys, clicks or resizing cause a panic, on any table" (seed: u64) {
+  set_time_limit(120s)
+  var rng = random.new(seed)
+  var app = app_for(Sheet.random(edit rng, max_species: 30).csv())
+  var session = ui.Session.new((80, 24))
+  for _ in 0..40 {
+    if rng.below(5) == 0 { session.resize((rng.below(100), rng.below(30))) }
+    _ = render(edit session, edit app)
+    events = session.active_events()
+    session.send_event(events[rng.below(events.size)])
+  }
+
+  _ = render(edit session, edit app)
+  expect app.species_cursor < max(app.inquiry.field.rows().size, 1)
 }
 
 test "a screen of any size can be drawn" (columns: u8, rows: u8) {
