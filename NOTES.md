@@ -8,6 +8,15 @@
   show each value in its cell equally often. A blank cell may show any of the trait's values.
 - **Must a user's table explain every trait?** The spec says that each trait comes with an
   explanation, so a table that lacks one is refused, with the trait's name.
+- **Is `gray?` a doubt or a value?** Only `?` by itself is blank. `gray?`, `??`, `unknown` and `n/a`
+  are values of their own, so the answer gray counts against them, and two such cells can lose the
+  right lichen. They could be read as blank, but a table may mean one as a real value.
+- **What should happen when the screen can't hold a question?** Text is cut off. At 40 by 12, the
+  practice set hides a disagreement, and a choice whose digit still answers. At 80 by 24, a choice
+  of 1,000 columns leaves the species one row and hides `m`. The key could ask for a larger terminal,
+  or give the choices a page of their own.
+- **Should the arrows stay with the species after a comparison?** Closing any page gives them back
+  to the traits, so comparing the next species takes a Tab first, and ↓ alone changes the question.
 
 ## Rules that must always hold
 1. One wrong answer never loses the right lichen.
@@ -23,6 +32,7 @@
 ## Other rules
 - Of equally good questions, the one that comes first in the table is suggested. Both groups of
   species are listed in the table's order, and a trait's choices in the order they first appear.
+  Rounding can break a tie the other way, but only for a trait with over 16 choices.
 - An answer or a skip moves on to the suggested question. If there's none, the cursor stays.
 - Undo returns to the question that it takes back, or to the first trait if it undoes starting over.
 - The list of species goes back to its top whenever a reply is given or taken back.

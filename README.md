@@ -50,10 +50,11 @@ stop at the program's state, before it's drawn, and don't rule out a panic.
   question has a better score, and a tie goes to the first that can separate them. There's no
   suggestion exactly when no open question can separate the species that remain.
 - Two answers to different questions give the same species and the same suggestion in either order,
-  since the result depends only on the present answers. Undoing an answer, a skip, a clearing or a
-  fresh start restores the replies, the species and the suggestion.
+  since the result depends only on the present answers. Each undo takes back exactly one answer,
+  skip, clearing or fresh start, and restores the replies, the species and the suggestion.
 - Choosing one of the choices on offer records that choice, for the question being asked. That, a
-  skip or a clearing changes no other reply. Which key does which is only tested.
+  skip or a clearing changes no other reply, and moving about or opening a page changes none. Which
+  key does which is only tested.
 - The summary below the species is always that of the present answers. Its words are only tested.
 - A trait counts as telling two lookalikes apart exactly when both record it and they share no value.
 - Every page of a table that was opened as the practice set calls for its label. That the practice
@@ -69,10 +70,13 @@ random tables:
 - At 80 by 24, the arrows reach each species that remains, with its disagreement.
 
 Other tests at that size check that each choice is shown in full beside its digit, for choices of up
-to 300 columns, and that a disagreement too tall for its pane keeps the start of both sides. A smaller
-terminal, or longer text, may cut them off. Reading and refusing tables, the comparison, the help and
-the practice label have their own tests. A script plays the built program on 20,000 species and 100
-traits.
+to 300 columns, that a disagreement too tall for its pane keeps the start of both sides, and that
+long names don't crowd it out. A smaller terminal, or a longer choice, may cut them off.
+
+Reading a table is only tested, including which of its cells are blank. Random tables are read the
+same whatever their separator, empty rows and columns, or invisible characters. Refusing tables, the
+comparison, the help and the practice label have their own tests, and random keys, clicks and
+resizing are tried for panics. A script plays the built program on 20,000 species and 100 traits.
 
 ## What's checked as it runs
 When a table is opened, each species is checked to have one cell for each trait, and each cell to

@@ -106,7 +106,7 @@ test "after any keys, the screen shows what was typed and what follows from it" 
   var notebook = Notebook { sheet, said: List.filled(sheet.traits.size, Said.nothing) }
   notebook.move_on()
 
-  // Every species fits on this screen. src/view.tests scrolls through them on a smaller one.
+  // Every species fits on this screen. src/reach.tests scrolls through them on a smaller one.
   var app = app_for(sheet.csv()), session = ui.Session.new((80, 48), look.theme)
   typable = keys.split(' ').list()
   for _ in 0..40 {
