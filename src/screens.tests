@@ -44,3 +44,9 @@ pub fn panes(screen: Str) -> (Text, Text) {
 
   (closed_up(left), closed_up(right))
 }
+
+// Returns the choices that the screen offers, on one line. They follow the explanation.
+pub fn offered(screen: Str) -> Text {
+  rest = screen.cut_text("│ 1\u{a0}").1 else return ""
+  closed_up("1 {rest.cut_text("╰").0.replace("│", " ").replace("\u{a0}", " ")}")
+}

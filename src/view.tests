@@ -1,6 +1,8 @@
 import random
 import ./model { Sheet }
-import ./screens { app_for, down, frame_after, practice_app, render, screen_after, up }
+import ./screens {
+  app_for, closed_up, down, frame_after, offered, panes, practice_app, render, screen_after, up,
+}
 
 const small = """
   Species,Surface,Color,Form
@@ -85,6 +87,43 @@ test "a zero-width space, as pasted from a web page, doesn't count against a spe
   text = "Species,Color,Form\nExplanation,Dry.,Shape.\nA,gray,leafy\nB,\u{200b},leafy\u{200b}\n"
     + "C,pink,crusty"
   expect screen_after(app_for(text), "11").contains("2 matches, 0 near misses")
+}
+
+test "a value that the table doubts doesn't lose the right lichen" {
+  app = app_for("""
+    Species,Form,Color,Grows on
+    Explanation,Its shape.,Its color when dry.,What it was on.
+    Alpha,leafy,gray?,bark (?)
+    Beta,leafy,gray,rock
+    Gamma,crusty,orange,bark
+    """)
+
+  expect screen_after(app, "").contains("Suggested: Form. It should leave about 1.7 of 3 matches.")
+  expect offered(screen_after(app, down)) == "1 gray 2 orange"
+  expect offered(screen_after(app, down.repeat(2))) == "1 rock 2 bark"
+  expect panes(screen_after(app, "{down}1{down.repeat(2)}2")).1
+    == "Alpha ── if one answer is wrong ── Beta Grows on: rock (you said bark) "
+      + "Gamma Color: orange (you said gray)"
+}
+
+test "a question mark is a doubt only in a value, and no word is one" {
+  app = app_for("""
+    Species,Powdery?,Lobes,Notes
+    Explanation,Is it floury?,Their width.,
+    Delta?,yes,??,Rare?
+    Epsilon,no,wide|narrow?,
+    Zeta,no,n/a,
+    Eta,yes,unknown,
+    """)
+
+  first = screen_after(app, up)
+  expect first.contains("╭ Powdery? ─") and first.contains("Is it floury?")
+  expect offered(screen_after(app, down)) == "1 wide 2 n/a 3 unknown"
+  expect panes(screen_after(app, "{down}2")).1
+    == "Delta? Epsilon Zeta ── if one answer is wrong ── Eta Lobes: unknown (you said n/a)"
+
+  compared = closed_up(screen_after(app, "{down}2c"))
+  expect compared.contains("Lobes not recorded") and compared.contains("Delta?: Rare?")
 }
 
 test "the species cursor steps over the heading" {
