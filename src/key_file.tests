@@ -1,4 +1,5 @@
 import random
+import ./field { Field, Reply }
 import ./model { Sheet }
 
 const top = "Species,Color,Surface\nExplanation,When dry.,What it grows on.\n"
@@ -27,6 +28,16 @@ test "case, spaces and repeats don't make a new choice" {
 
 test "spaces and question marks are blanks" {
   expect cells_of("One,{each("", " ", "\u{a0}", "?", "|", "gray|?")},bark") == [[[], [0]]]
+}
+
+test "no answer counts against a cell with a question mark in it" (before: Text, after: Text) {
+  var writer = csv.Writer.for_programs(',')
+  writer.write_row(["One", "{before}?{after}", "bark"])
+  key = parse("{top}{writer.take_text()}Two,gray|green,bark")
+  for choice, name in key.traits[0].choices {
+    expect not name.contains("?")
+    expect Field.of(key, [Reply.chose(choice), Reply.open]).matches.has(0)
+  }
 }
 
 test "the results of spot tests stay apart" {

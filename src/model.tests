@@ -22,6 +22,11 @@ fn random_cell(edit rng: random.Rng, width: Int) -> List<Text> {
   var values = List.filled_by(width, number => "v{number.zero_pad(2)}")
   rng.shuffle(edit values)
   values.truncate([0, 1, 1, 1, 2, 1 + rng.below(16)][rng.below(6)])
+  if rng.below(8) == 0 {
+    doubts: List<Text> = ["?", "??", "v00?", "v01 (?)", "?v02", "v?3"]
+    values.insert(rng.below(values.size + 1), doubts[rng.below(doubts.size)])
+  }
+
   values
 }
 
@@ -38,14 +43,20 @@ pub fn Sheet.csv(self) -> Text {
 pub fn Sheet.choices(self, column: Size) -> List<Text> {
   var found = List<Text>()
   for row in @cells {
-    for value in row[column] { found.push_unique(value) }
+    for value in row[column] {
+      if not value.contains("?") { found.push_unique(value) }
+    }
   }
 
   found
 }
 
+fn Sheet.is_blank(self, row: Size, column: Size) -> Bool {
+  @cells[row][column].is_empty() or @cells[row][column].any(value => value.contains("?"))
+}
+
 fn Sheet.agrees(self, row: Size, column: Size, value: Str) -> Bool {
-  @cells[row][column].is_empty() or @cells[row][column].has(value)
+  @is_blank(row, column) or @cells[row][column].has(value)
 }
 
 // Returns the traits in which this species disagrees with what was said.
@@ -77,7 +88,7 @@ pub fn Sheet.expected_left(self, rows: [Size], column: Size) -> F64 {
 
   var total = 0.0
   for specimen in rows {
-    answers = if @cells[specimen][column].is_empty() { choices } else { @cells[specimen][column] }
+    answers = if @is_blank(specimen, column) { choices } else { @cells[specimen][column] }
     for answer in answers {
       total += F64(rows.count(row => @agrees(row, column, answer))) / F64(answers.size)
     }
