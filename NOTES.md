@@ -8,9 +8,6 @@
   show each value in its cell equally often. A blank cell may show any of the trait's values.
 - **Must a user's table explain every trait?** The spec says that each trait comes with an
   explanation, so a table that lacks one is refused, with the trait's name.
-- **Is `gray?` a doubt or a value?** Only `?` by itself is blank. `gray?`, `??`, `unknown` and `n/a`
-  are values of their own, so the answer gray counts against them, and two such cells can lose the
-  right lichen. They could be read as blank, but a table may mean one as a real value.
 - **What should happen when the screen can't hold a question?** Text is cut off. At 40 by 12, the
   practice set hides a disagreement, and a choice whose digit still answers. At 80 by 24, a choice
   of 1,000 columns leaves the species one row and hides `m`. The key could ask for a larger terminal,
@@ -28,6 +25,7 @@
 5. The same answers give the same result in any order, and an answer that's taken back leaves no
    trace.
 6. The invented practice set is never shown without a label that says so.
+7. A cell with a question mark in it never counts against its species.
 
 ## Other rules
 - Of equally good questions, the one that comes first in the table is suggested. Both groups of
@@ -47,7 +45,7 @@
 - Starting over can be undone. Answers aren't saved when the program ends.
 - A species' lookalikes are all the others: matches, then near misses, then those ruled out. Within
   each, the one that the fewest traits tell apart comes first.
-- A cell with `?` among its values is blank. Empty rows and empty columns are ignored.
+- Empty rows and empty columns are ignored.
 - Invisible characters, such as a zero-width space or a soft hyphen, don't make a name or a value
   different, and a cell that has nothing else is blank.
 - A table is refused, with the reason and exit code 1, if it has no traits or no species, if a name

@@ -31,6 +31,11 @@ Save a spreadsheet as CSV in UTF-8, with commas, semicolons or tabs. This one is
 - The first row names the traits, and the second explains each. Every other row is a species.
 - Put `|` between the values of a species that varies. Case doesn't matter, but spelling does.
 - Leave a cell blank, or write `?`, if you don't know. A blank doesn't mean "no", so write that out.
+- A value with a `?` anywhere in it, such as `gray?`, `bark (?)` or `??`, is in doubt. Its whole cell
+  is read as blank, and it isn't offered as a choice, though the cell's other values are. A `?` means
+  nothing special in a name, an explanation or a note.
+- Only a plain `?` marks a doubt, and not the full-width `？`. `n/a`, `unknown` and every other word
+  are values, since a table may mean them, so a different answer counts against their species.
 - A column called Notes is optional. It's shown when species are compared.
 
 [The practice set](src/invented-practice-set.csv) is a longer example.
@@ -74,9 +79,10 @@ to 300 columns, that a disagreement too tall for its pane keeps the start of bot
 long names don't crowd it out. A smaller terminal, or a longer choice, may cut them off.
 
 Reading a table is only tested, including which of its cells are blank. Random tables are read the
-same whatever their separator, empty rows and columns, or invisible characters. Refusing tables, the
-comparison, the help and the practice label have their own tests, and random keys, clicks and
-resizing are tried for panics. A script plays the built program on 20,000 species and 100 traits.
+same whatever their separator, empty rows and columns, or invisible characters, and no answer counts
+against a random cell with a `?` in it. Refusing tables, the comparison, the help and the practice
+label have their own tests, and random keys, clicks and resizing are tried for panics. A script plays
+the built program on 20,000 species and 100 traits.
 
 ## What's checked as it runs
 When a table is opened, each species is checked to have one cell for each trait, and each cell to

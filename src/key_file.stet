@@ -153,13 +153,12 @@ fn read_species(rows: [Row], layout: Layout, edit choices: [Choices]) -> List<Sp
   species
 }
 
-// A question mark means that the value isn't known, so the cell is blank even if it has others.
+// A question mark in a value means that it's in doubt, so the cell is blank even if it has others.
 fn Choices.read_cell(edit self, text: Str) -> Cell {
   values = text.split('|').map(value => value.trim()).filter(value => is_visible(value))
   var listed = List<Size>(), is_unknown = false
   for value in values {
-    spelled = spelling(value)
-    if spelled == "?" { is_unknown = true } else { listed.push(@position_of(value, spelled)) }
+    if value.has('?') { is_unknown = true } else { listed.push(@position_of(value)) }
   }
 
   if is_unknown { return [] }
@@ -168,8 +167,8 @@ fn Choices.read_cell(edit self, text: Str) -> Cell {
   listed
 }
 
-fn Choices.position_of(edit self, value: Str, spelled: Str) -> Size {
-  position = @positions.get_or_insert(spelled, @names.size)
+fn Choices.position_of(edit self, value: Str) -> Size {
+  position = @positions.get_or_insert(spelling(value), @names.size)
   if position == @names.size { @names.push(value) }
   position
 }
