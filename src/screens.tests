@@ -20,6 +20,12 @@ pub fn render(edit session: ui.Session, edit app: App) -> Frame {
   session.render((edit provider) => with ui.View = edit provider { view.show(edit app) })
 }
 
+// Returns the screen after these keys are typed into a session that's under way.
+pub fn typed(edit session: ui.Session, edit app: App, keys: Str) -> Text {
+  session.send_keys(keys)
+  render(edit session, edit app).text()
+}
+
 // Returns the screen of an ordinary terminal after these keys are typed.
 pub fn frame_after(edit app: App, keys: Str) -> Frame {
   var session = ui.Session.new((80, 24), look.theme)
