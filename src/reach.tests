@@ -6,7 +6,7 @@ import ./app { App }
 import ./look
 import ./model { Said, Sheet }
 import ./screens {
-  app_for, closed_up, down, frame_after, panes, practice_app, render, screen_after, up,
+  app_for, closed_up, down, frame_after, panes, practice_app, render, screen_after, squeezed, up,
 }
 import ./wording
 
@@ -77,11 +77,6 @@ fn random_choices(edit rng: random.Rng) -> List<Text> {
   word = [" fringed", " 縁毛状"][rng.below(2)]
   max_words = [1, 3, 4, 6, 12, 37][rng.below(6)]
   List.filled_by(1 + rng.below(20), number => "c{number}{word.repeat(rng.below(max_words + 1))}.")
-}
-
-// Returns the screen as one line with no spaces, since text may wrap anywhere.
-fn squeezed(text: Str) -> Text {
-  text.replace("│", "").replace("\u{a0}", "").words().list().join("")
 }
 
 // Pages through the choices with m, and tries every digit on each page.

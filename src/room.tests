@@ -1,11 +1,18 @@
 // Checks what the main screen does when the terminal is short of room for it.
+import random
 import extra/term_ui as ui
+import ./app { App }
 import ./look
-import ./screens { app_for, closed_up, offered, panes, practice_app, screen_after, typed }
+import ./screens {
+  app_for, down, offered, panes, practice_app, render, screen_after, squeezed, typed, up,
+}
+
+const home = "\x1b[H"
+const end = "\x1b[F"
 
 const message = "The terminal is too small. Make it larger, or press q to quit."
 
-fn is_too_small(screen: Str) -> Bool { closed_up(screen).ends_with(message) }
+fn is_too_small(screen: Str) -> Bool { squeezed(screen).ends_with(squeezed(message)) }
 
 test "at 40 by 12 the key asks for a larger terminal, and takes no answer" {
   var app = practice_app(), session = ui.Session.new((40, 12), look.theme)
@@ -46,4 +53,155 @@ test "a choice of 1,000 columns is offered cut short, and compared in full" {
 
   var compared = copy app, session = ui.Session.new((80, 60), look.theme)
   expect typed(edit session, edit compared, "c").count("lobe") == 200
+}
+
+// Text that's awkward to lay out: how it's written, how it looks, and how many columns it takes.
+const fillers: List<(Text, Text, Int)> = [
+  (" lobe", " lobe", 5),
+  ("x", "x", 1),
+  ("縁", "縁", 2),
+  (" {"x".repeat(38)}", " {"x".repeat(38)}", 39),
+  ("\x01", "?", 1),
+  ("a\u{ad}\u{ad}", "a", 1),
+]
+
+// A choice, and what has to be on the screen when it's offered.
+type Awkward { written: Text, initial: Char, shown: Text }
+
+fn Awkward.random(edit rng: random.Rng, initial: Char, max_columns: Int) -> Awkward {
+  (written, looks, columns) = fillers[rng.below(fillers.size)]
+  count = rng.below(max_columns / columns + 1)
+  kept = if 1 + count * columns <= 300 { count } else { 298 / columns }
+  Awkward {
+    written: "{["", "\u{200b}"][rng.below(2)]}{initial}{written.repeat(count)}",
+    initial,
+    shown: "{initial}{looks.repeat(kept)}",
+  }
+}
+
+// Opens a table in which `more` is added to the names, and goes to Rim, which has these choices. On
+// the way it skips some questions and perhaps answers Form, which makes the summary longer.
+fn at_rim(more: Str, choices: [Text], skips: Int, form: Str) -> App {
+  var text = "Species,K{more},C{more},P{more},UV{more},Rim{more},Form{more}"
+  text.add("\nExplanation{",Look.{" Closer.".repeat(50)}".repeat(6)}")
+  text.add("\nS{more},a,a,a,a,{choices[0]},leafy\nT,b,b,b,b,{choices[0]},leafy")
+  for row, choice in choices[1..] { text.add("\nN{row},a,a,a,a,{choice},crusty") }
+
+  var app = app_for(text), keys = ""
+  for column in 0..skips { keys.add("{home}{down.repeat(column)}s") }
+  _ = screen_at((120, 40), edit app, "{keys}{end}{form}{end}{up}")
+  app
+}
+
+// Goes to some page of the choices of a table with awkward names and choices.
+fn at_awkward_question(edit rng: random.Rng) -> (App, List<Awkward>) {
+  max_columns = [8, 40, 80, 160, 320, 1000][rng.below(6)]
+  choices = List.filled_by(2 + rng.below(12), at => {
+    Awkward.random(edit rng, Char(u8('A' + at)), max_columns)
+  })
+
+  more = fillers[rng.below(fillers.size)].0.repeat([0, 3, 70][rng.below(3)])
+  written = choices.map(choice => choice.written)
+  var app = at_rim(more, written, rng.below(5), ["", "1", "2"][rng.below(3)])
+  _ = screen_at((120, 40), edit app, "m".repeat(rng.below(3)))
+  (app, choices)
+}
+
+// Returns the screen, without the characters that can't be seen.
+fn screen_at(size: (Int, Int), edit app: App, keys: Str = "") -> Text {
+  var session = ui.Session.new(size, look.theme)
+  typed(edit session, edit app, keys).replace("\u{200b}", "").replace("\u{ad}", "")
+}
+
+test "at any size, a digit answers just when its choice is shown beside it" (seed: u64) {
+  set_time_limit(120s)
+  var rng = random.new(seed)
+  var (app, choices) = at_awkward_question(edit rng)
+  size = [(80, 24), (rng.below(100), rng.below(40)), (rng.below(16), 300)][rng.below(3)]
+  screen = screen_at(size, edit app)
+  for digit in 1..=9 {
+    var answered = copy app
+    _ = screen_at(size, edit answered, "{digit}")
+    beside = choices.find_where(choice => screen.contains("{digit}\u{a0}{choice.initial}"))
+    expect answered.inquiry.replies[4] == if beside is some(at) { :chose(at) } else { :open }
+    if beside is some(at) {
+      expect squeezed(screen).contains(squeezed("{digit}{choices[at].shown}"))
+    }
+  }
+}
+
+// Returns how many rows are inside the lists, in the summary and in the choices of a main screen.
+fn rows_in(screen: Str) -> (Int, Int, Int) {
+  lines = screen.lines()
+  lists_end = lines.find_where(line => line.starts_with("╰")) else panic("no lists")
+  question = lines.find_last_where(line => line.starts_with("╭")) else panic("no question")
+  choices = lines.find_where(line => line.starts_with("│ 1\u{a0}")) else panic("no choices")
+  last = lines.find_last_where(line => line.starts_with("╰")) else panic("no border")
+  (lists_end - 2, question - lists_end - 1, last - choices)
+}
+
+test "the key asks for a larger terminal just when something that it needs won't fit" (seed: u64) {
+  set_time_limit(120s)
+  var rng = random.new(seed)
+  var (app, _) = at_awkward_question(edit rng)
+  columns = 8 + rng.below(100)
+  tall = screen_at((columns, 300), edit app)
+  (_, summary_rows, choice_rows) = rows_in(tall)
+
+  // The title, the lists, the summary, and the question with one row of its explanation.
+  needed = 1 + (3 + 2) + summary_rows + (1 + choice_rows + 2)
+  for rows in needed - 2..needed + 8 {
+    screen = screen_at((columns, rows), edit app)
+    expect is_too_small(screen) == (rows < needed)
+    if rows < needed { continue }
+
+    (list_rows, summary_shown, _) = rows_in(screen)
+    expect list_rows >= 3 and summary_shown == summary_rows and screen.contains("│ Loo")
+    expect offered(screen) == offered(tall)
+  }
+}
+
+test "at 80 by 24 or larger, any table has room" (seed: u64) {
+  set_time_limit(120s)
+  var rng = random.new(seed)
+  var (app, _) = at_awkward_question(edit rng)
+  for size in [(80, 24), (80 + rng.below(40), 24 + rng.below(3))] {
+    screen = screen_at(size, edit app)
+    expect not is_too_small(screen) and rows_in(screen).0 >= 3
+  }
+}
+
+// Words of just over half a row waste the most room.
+test "80 by 24 has room for the longest summary and the tallest choices together" {
+  set_time_limit(120s)
+  letter = each("x", "\x01")
+  word = letter.repeat(each(16, 34, 36, 75, 1000))
+  choices = List.filled_by(12, number => "{number % 10}{word}{" {word}".repeat(number / 10)}")
+  var app = at_rim(letter.repeat(200), choices, skips: 4, form: "1")
+  for _ in 0..4 {
+    screen = screen_at((80, 24), edit app, "m")
+    expect not is_too_small(screen) and rows_in(screen).0 >= 3
+  }
+}
+
+test "while the terminal is too small, nothing works but quitting" (picks: List<u8>) {
+  set_time_limit(120s)
+  var app = practice_app(), session = ui.Session.new((80, 24), look.theme)
+  before = typed(edit session, edit app, "1s{up}")
+  usual = session.active_events()
+  session.resize((40, 12))
+  for pick in picks {
+    _ = render(edit session, edit app)
+    events = (usual + session.active_events()).filter(event => event is not :key(:char('q'), _))
+    session.send_event(events[pick % events.size])
+  }
+
+  expect is_too_small(typed(edit session, edit app, "")) and not session.has_quit()
+  session.resize((80, 24))
+  expect typed(edit session, edit app, "") == before
+  expect typed(edit session, edit app, "uu") == screen_after(practice_app(), "1suu")
+
+  session.resize((40, 12))
+  _ = typed(edit session, edit app, each("q", "\x03"))
+  expect session.has_quit()
 }

@@ -38,6 +38,11 @@ pub fn screen_after(take app: App, keys: Str) -> Text { frame_after(edit app, ke
 // Returns the text on one line, with single spaces, so that it doesn't matter where it wrapped.
 pub fn closed_up(text: Str) -> Text { text.words().list().join(" ") }
 
+// Returns the screen as one line with no spaces, since text may wrap anywhere.
+pub fn squeezed(text: Str) -> Text {
+  text.replace("│", "").replace("\u{a0}", "").words().list().join("")
+}
+
 // Returns what the traits' pane and the species' pane show, without borders or scroll bars.
 pub fn panes(screen: Str) -> (Text, Text) {
   var left = "", right = ""
