@@ -35,6 +35,9 @@
 - Undo returns to the question that it takes back, or to the first trait if it undoes starting over.
 - The list of species goes back to its top whenever a reply is given or taken back.
 - Choices are offered up to nine at a time, and fewer if together they are over 320 columns long.
+  One that's wider than 300 is offered cut short, ending in "…", and counts as 300. It's still the
+  same value, and comparing species shows it in full.
+- A choice is offered without its soft hyphens and zero-width spaces.
 - A near miss that's taller than its pane has its name, its values and the answer each cut short.
   Comparing it shows them in full.
 - A skipped question isn't suggested again, but it can still be answered. When only skipped

@@ -1,5 +1,4 @@
 // The state of the interface, and what the user can do to it.
-import unicode
 import ./field { Reply }
 import ./inquiry { Inquiry, is_one_step, undone }
 import ./key { Key, Trait }
@@ -10,7 +9,7 @@ import ./wording
 const choices_per_page = 9
 
 // Long choices are offered fewer at a time. This much text is about five rows of an ordinary
-// terminal. More would crowd out the species, and then hide choices whose digits still answer.
+// terminal, and nine if it wraps badly, which still leaves room for the species and the summary.
 const columns_per_page = 320
 
 pub type Source = practice | file(name: Text)
@@ -87,7 +86,7 @@ fn page_size(choices: [Text]) -> Size {
   var columns = 0
   page = choices.first_items(choices_per_page)
   for at, choice in page {
-    columns += unicode.display_width(choice)
+    columns += wording.offer_columns(choice)
     if at > 0 and columns > columns_per_page { return at }
   }
 

@@ -55,6 +55,20 @@ test "a choice of 1,000 columns is offered cut short, and compared in full" {
   expect typed(edit session, edit compared, "c").count("lobe") == 200
 }
 
+test "a choice is cut only if it's over 300 columns, and then it counts as 300" {
+  (long, shown) = each(
+    ("x".repeat(300), "x".repeat(300)),
+    ("x".repeat(301), "{"x".repeat(299)}…"),
+    ("縁".repeat(151), "{"縁".repeat(149)}…"),
+    ("\x01".repeat(301), "{"?".repeat(299)}…"),
+  )
+
+  for (columns, next) in [(20, "2{"y".repeat(20)}"), (21, "mmorechoices")] {
+    app = app_for("Species,Form\nExplanation,Its shape.\nA,{long}\nB,{"y".repeat(columns)}")
+    expect squeezed(offered(screen_after(app, ""))) == "1{shown}{next}"
+  }
+}
+
 // Text that's awkward to lay out: how it's written, how it looks, and how many columns it takes.
 const fillers: List<(Text, Text, Int)> = [
   (" lobe", " lobe", 5),

@@ -182,7 +182,8 @@ fn choices(app: App, has_more: Bool) {
   }
 
   labels = List.filled_by(offered.size, at => "{at + 1}")
-  var entries = List.filled_by(offered.size, at => (labels[at][..], offered[at][..]))
+  shown = offered.map(value => wording.offer(value))
+  var entries = List.filled_by(offered.size, at => (labels[at][..], shown[at][..]))
   if has_more { entries.push(("m", "more choices")) }
   look.keys(entries)
 }

@@ -1,5 +1,5 @@
 // Puts the state of an inquiry into words.
-import unicode
+import extra/tui
 import ./advice
 import ./field { NearMiss, Reply }
 import ./inquiry { Inquiry }
@@ -11,6 +11,21 @@ const max_named = 3
 // So would long names. In the summary, these are the most columns that one may take.
 const max_name_columns = 60
 const max_skipped_name_columns = 30
+
+// A choice that's wider than this is offered cut short.
+const max_choice_columns = 300
+
+// Returns a choice as it's offered beside its digit.
+pub fn offer(value: Str) -> Text { tui.truncate(wrappable(value), max_choice_columns) }
+
+// One that's cut short counts as the most, even if a wide character leaves it a column less.
+pub fn offer_columns(value: Str) -> Size {
+  min(tui.display_width(wrappable(value)), max_choice_columns)
+}
+
+// A soft hyphen is drawn in a column that wrapping doesn't count, and so pushes text over the edge.
+// A zero-width space would let a row end between a choice and its digit.
+fn wrappable(value: Str) -> Text { value.replace("\u{ad}", "").replace("\u{200b}", "") }
 
 pub fn reply(key: Key, column: Size, given: Reply) -> Text {
   match given {
@@ -65,7 +80,7 @@ pub fn summary(inquiry: Inquiry) -> Text {
   }
 }
 
-fn shortened(name: Str, columns: Int = max_name_columns) -> Text { unicode.truncate(name, columns) }
+fn shortened(name: Str, columns: Size = max_name_columns) -> Text { tui.truncate(name, columns) }
 
 // For when no open question can separate the matches.
 fn verdict(inquiry: Inquiry) -> Text {
