@@ -8,10 +8,6 @@
   show each value in its cell equally often. A blank cell may show any of the trait's values.
 - **Must a user's table explain every trait?** The spec says that each trait comes with an
   explanation, so a table that lacks one is refused, with the trait's name.
-- **What should happen when the screen can't hold a question?** Text is cut off. At 40 by 12, the
-  practice set hides a disagreement, and a choice whose digit still answers. At 80 by 24, a choice
-  of 1,000 columns leaves the species one row and hides `m`. The key could ask for a larger terminal,
-  or give the choices a page of their own.
 - **Should the arrows stay with the species after a comparison?** Closing any page gives them back
   to the traits, so comparing the next species takes a Tab first, and ↓ alone changes the question.
 
@@ -26,6 +22,7 @@
    trace.
 6. The invented practice set is never shown without a label that says so.
 7. A cell with a question mark in it never counts against its species.
+8. A digit only ever answers with a choice that's on the screen beside that digit.
 
 ## Other rules
 - Of equally good questions, the one that comes first in the table is suggested. Both groups of
@@ -38,6 +35,13 @@
   One that's wider than 300 is offered cut short, ending in "…", and counts as 300. It's still the
   same value, and comparing species shows it in full.
 - A choice is offered without its soft hyphens and zero-width spaces.
+- The main screen needs room for its title, three rows inside each list, the summary, one row of
+  the explanation, and the choices on offer with "m more choices", or the note that there are none.
+  It also needs 8 columns, to put a choice beside its digit. Short of more room than that, the
+  explanation shrinks first, and then the footer's list of keys.
+- Without that room, the key says "The terminal is too small. Make it larger, or press q to quit."
+  below its title or the practice label. No key or click of its own works then but quitting, and the
+  replies, the question and the steps to undo are kept. The other pages are shown at any size.
 - A near miss that's taller than its pane has its name, its values and the answer each cut short.
   Comparing it shows them in full.
 - A skipped question isn't suggested again, but it can still be answered. When only skipped

@@ -19,6 +19,11 @@ in a dimmer second group, the *near misses*, with the disagreement named.
 | c | Compare a species with its lookalikes, and step through them with ← → |
 | r, ?, q | Start over, help, quit |
 
+If the terminal lacks room for the question, its choices and some of each list, the key says that
+it's too small, and takes no answer until you enlarge it. At 80 by 24 or larger that message never
+appears, whatever the table. A choice that's wider than 300 columns is offered cut short, and
+comparing species shows it in full.
+
 ## Your own table
 Save a spreadsheet as CSV in UTF-8, with commas, semicolons or tabs. This one is invented too:
 
@@ -62,6 +67,9 @@ stop at the program's state, before it's drawn, and don't rule out a panic.
   key does which is only tested.
 - The summary below the species is always that of the present answers. Its words are only tested.
 - A trait counts as telling two lookalikes apart exactly when both record it and they share no value.
+- Given how many rows the summary and the choices take, the main screen is refused exactly when they
+  don't fit with three rows of each list and one of the explanation. Otherwise they get all of those
+  rows. Counting the rows, and that 80 by 24 is always enough, are only tested.
 - Every page of a table that was opened as the practice set calls for its label. That the practice
   set is opened so, and that the label can be seen, are only tested.
 
@@ -76,7 +84,9 @@ random tables:
 
 Other tests at that size check that each choice is shown in full beside its digit, for choices of up
 to 300 columns, that a disagreement too tall for its pane keeps the start of both sides, and that
-long names don't crowd it out. A smaller terminal, or a longer choice, may cut them off.
+long names don't crowd it out. With long and awkward names and choices, at random sizes, a digit
+answers just when its choice is drawn beside it, and the key asks for a larger terminal just when it
+lacks room. Random keys and clicks then change nothing.
 
 Reading a table is only tested, including which of its cells are blank. Random tables are read the
 same whatever their separator, empty rows and columns, or invisible characters, and no answer counts

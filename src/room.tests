@@ -34,7 +34,7 @@ test "the answers and the steps to undo outlast a terminal that's too small" {
 
   session.resize((60, 20))
   screen = typed(edit session, edit app, "")
-  expect screen.contains("2 matches, 11 near misses") and screen.contains("╭ Color ─")
+  expect screen.contains("2 matches, 11 near mi…") and screen.contains("╭ Color ─")
   expect offered(screen) == "1 orange 2 yellow 3 gray 4 green 5 brown"
 
   session.resize((80, 24))

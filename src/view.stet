@@ -7,13 +7,28 @@ import ./field { NearMiss }
 import ./help_view
 import ./inquiry { Inquiry }
 import ./look
+import ./room { Room, Rows }
 import ./wording
 
-// A longer explanation would crowd out the species, so the rest is on a page of its own.
-const max_explanation_rows = 4
+// A digit, a space and a character of double width.
+const min_choice_columns = 4
+
+const shortcuts: List<(Str, Str)> = [
+  ("↑↓", "move"),
+  ("s", "skip"),
+  ("u", "undo"),
+  ("n", "suggested"),
+  ("e", "explain"),
+  ("c", "compare"),
+  ("?", "help"),
+  ("q", "quit"),
+]
 
 // The room inside a panel.
 type Pane { columns: Size, rows: Size }
+
+// How the main screen fits the terminal. The rows that were counted are the ones that are drawn.
+type Layout { room: Room, choices: List<List<Run>>, footer: List<List<Run>> }
 
 // This runs again after every key, so the state changes only inside handlers.
 pub fn show(edit app: App) {
@@ -22,7 +37,13 @@ pub fn show(edit app: App) {
 
   title(app.source)
   match app.screen {
-    :key => key_screen(edit app)
+    :key => ui.with_size((columns, rows) => {
+      if Layout.of(app, columns, rows) is some(layout) {
+        key_screen(edit app, layout)
+      } else {
+        ui.text("The terminal is too small. Make it larger, or press q to quit.")
+      }
+    })
     :comparison(comparison) => comparison_view.show(edit app, comparison)
     :explanation => help_view.explanation(edit app)
     :help => help_view.help(edit app)
@@ -45,7 +66,27 @@ fn practice_label() {
   )
 }
 
-fn key_screen(edit app: App) {
+// Returns none if the main screen doesn't fit in this much room below the title.
+fn Layout.of(app: App, columns: Size, rows: Size) -> Layout? {
+  // Text has a margin of one column on each side, and the question has a border too.
+  (outer, inner) = (columns - 2, columns - 4)
+  if inner < min_choice_columns { return none }
+
+  choices = choice_rows(app, inner)
+  footer = look.key_rows(shortcuts, outer)
+  wanted = Rows {
+    summary: text_rows(app.summary, outer),
+    explanation: text_rows(app.question().explanation, inner),
+    choices: choices.size,
+    footer: footer.size,
+  }
+
+  Layout { room: try room.share(rows, wanted), choices, footer }
+}
+
+fn text_rows(text: Str, columns: Size) -> Size { tui.wrap([Run { text }], columns).size }
+
+fn key_screen(edit app: App, layout: Layout) {
   ui.row(height: :fill, () => {
     ui.panel("Traits", width: :percent(42), () => traits(edit app))
     field = app.inquiry.field
@@ -56,17 +97,10 @@ fn key_screen(edit app: App) {
   })
 
   indented(1, app.summary, look.strong)
-  question(edit app)
-  look.footer([
-    ("↑↓", "move"),
-    ("s", "skip"),
-    ("u", "undo"),
-    ("n", "suggested"),
-    ("e", "explain"),
-    ("c", "compare"),
-    ("?", "help"),
-    ("q", "quit"),
-  ])
+  question(edit app, layout)
+  ui.column(height: :fixed(layout.room.parts.footer), padding: (1, 0), () => {
+    look.show_rows(layout.footer)
+  })
 
   if ui.is_pressed(:char('s')) { app.skip() }
   if ui.is_pressed(:char('u')) or ui.is_pressed(:backspace) { app.undo() }
@@ -149,41 +183,42 @@ fn near_miss(inquiry: Inquiry, miss: NearMiss, pane: Pane) {
 
 // Returns how many rows this text takes when it's indented, beside the list's scroll bar.
 fn Pane.rows_for(self, indent: Size, text: Str) -> Size {
-  tui.wrap([Run { text }], max(@columns - 2 * indent - 1, 1)).size
+  text_rows(text, max(@columns - 2 * indent - 1, 1))
 }
 
 fn indented(columns: Size, text: Str, style: Style, height: ui.Length = :auto) {
   ui.column(height: height, padding: (columns, 0), () => ui.text(text, style: style))
 }
 
-fn question(edit app: App) {
+fn question(edit app: App, layout: Layout) {
   asked = app.question()
-  has_more = asked.choices.size > app.offered_choices().size
   said = wording.reply(app.inquiry.key.value, app.column, app.inquiry.replies[app.column])
   ui.panel(
     if said.is_empty() { asked.name } else { "{asked.name}: {said}" },
     padding: (1, 0),
     () => {
-      ui.column(height: :at_most(max_explanation_rows), () => ui.text(asked.explanation))
-      choices(app, has_more)
+      ui.column(height: :fixed(layout.room.parts.explanation), () => ui.text(asked.explanation))
+      look.show_rows(layout.choices)
     },
   )
 
-  if has_more and ui.is_pressed(:char('m')) { app.offer_more_choices() }
+  if has_more_choices(app) and ui.is_pressed(:char('m')) { app.offer_more_choices() }
   for offered in 0..app.offered_choices().size {
     if ui.is_pressed(:char(Char(u8('1' + offered)))) { return app.answer(offered) }
   }
 }
 
-fn choices(app: App, has_more: Bool) {
-  offered = app.offered_choices()
+fn has_more_choices(app: App) -> Bool { app.question().choices.size > app.offered_choices().size }
+
+fn choice_rows(app: App, columns: Size) -> List<List<Run>> {
+  offered = app.offered_choices().map(value => wording.offer(value))
   if offered.is_empty() {
-    return ui.text("The table records nothing for this trait.", style: look.dim)
+    note = Run { text: "The table records nothing for this trait.", style: look.dim }
+    return tui.wrap([note], columns)
   }
 
   labels = List.filled_by(offered.size, at => "{at + 1}")
-  shown = offered.map(value => wording.offer(value))
-  var entries = List.filled_by(offered.size, at => (labels[at][..], shown[at][..]))
-  if has_more { entries.push(("m", "more choices")) }
-  look.keys(entries)
+  var entries = List.filled_by(offered.size, at => (labels[at][..], offered[at][..]))
+  if has_more_choices(app) { entries.push(("m", "more choices")) }
+  look.key_rows(entries, columns)
 }
