@@ -47,6 +47,9 @@ spec fn App.has_moved_on_from(self, earlier: Size) -> Bool {
   @column == (@inquiry.advice.column() else earlier)
 }
 
+// Opening, turning or closing a page changes nothing but which page is shown.
+spec fn App.is_in_place(self, before: App) -> Bool { self == App { ..before, screen: @screen } }
+
 pub fn App.new(take key: Key, take source: Source) -> App {
   require not key.traits.is_empty()
   claim result.source == old source and result.inquiry.key.value == old key
@@ -150,7 +153,7 @@ pub fn App.start_over(edit self) {
 
 // Sets the species under the cursor beside its closest lookalike, if there are two to compare.
 pub fn App.compare(edit self) {
-  claim @inquiry == old @inquiry
+  claim @is_in_place(old self)
 
   row = @inquiry.field.rows().get(@species_cursor) else return
   others = lookalikes.of(@inquiry, row)
@@ -158,7 +161,7 @@ pub fn App.compare(edit self) {
 }
 
 pub fn App.step_lookalike(edit self, step: Int) {
-  claim @inquiry == old @inquiry
+  claim @is_in_place(old self)
 
   if edit @screen is :comparison(shown) {
     shown.at = (shown.at + step).floor_mod(shown.others.size)
@@ -166,19 +169,19 @@ pub fn App.step_lookalike(edit self, step: Int) {
 }
 
 pub fn App.explain(edit self) {
-  claim @inquiry == old @inquiry
+  claim @is_in_place(old self)
 
   @screen = :explanation
 }
 
 pub fn App.show_help(edit self) {
-  claim @inquiry == old @inquiry
+  claim @is_in_place(old self)
 
   @screen = :help
 }
 
 pub fn App.go_back(edit self) {
-  claim @inquiry == old @inquiry
+  claim @is_in_place(old self)
 
   @screen = :key
 }

@@ -1,7 +1,14 @@
 // Checks that the user's place on the main screen is kept while something else is shown.
+import random
 import extra/term_ui as ui
+import extra/tui
+import ./app { App }
 import ./look
-import ./screens { closed_up, down, practice_app, screen_after, typed }
+import ./model { Sheet }
+import ./screens { app_for, closed_up, down, practice_app, render, screen_after, typed, up }
+
+const shift_tab = "\x1b[Z"
+const page_down = "\x1b[6~"
 
 fn is_comparing(screen: Str, name: Str) -> Bool {
   closed_up(screen).contains("these two apart. │ │ {name}")
@@ -17,4 +24,93 @@ test "after a comparison, the arrows go on to the next species" {
 test "after the help or an explanation, the arrows belong to the list that had them" {
   expect is_comparing(screen_after(practice_app(), "\t{down}??ee{down}c"), "Phoenix dandruff")
   expect screen_after(practice_app(), "??{down}").contains("╭ Color ─")
+}
+
+// A run of the program, on a terminal of its own.
+type Run { app: App, session: ui.Session }
+
+fn Run.new(take app: App, size: (Int, Int)) -> Run {
+  Run { app, session: ui.Session.new(size, look.theme) }
+}
+
+// Returns the screen with its styles, which show the cursor and the list that has the arrows.
+fn Run.press(edit self, keys: Str) -> List<List<tui.Run>> {
+  @session.send_keys(keys)
+  render(edit @session, edit @app).runs()
+}
+
+// Presses keys and clicks at random, apart from those that close a page or quit.
+fn Run.fidget(edit self, edit rng: random.Rng) {
+  for _ in 0..rng.below(6) {
+    events =
+      @session.active_events().filter(event => event is not :key(:char(_) | :enter | :escape, _))
+    @session.send_event(events[rng.below(events.size)])
+    _ = @press(["", "", "1", "s", "u", down, page_down, "\t", shift_tab][rng.below(9)])
+  }
+}
+
+fn random_move(edit rng: random.Rng) -> Text {
+  arrows = 1 + rng.below(12)
+  moves: List<Text> = [
+    "\t",
+    "\t",
+    down.repeat(arrows),
+    down.repeat(arrows),
+    up.repeat(arrows / 3),
+    page_down,
+    "1",
+    "2",
+    "m",
+    "u",
+  ]
+  moves[rng.below(moves.size)]
+}
+
+// Both lists of the last table scroll, and some of its near misses are taller than their pane.
+fn random_app(edit rng: random.Rng) -> App {
+  var text = "Species{List.filled_by(30, column => ",T{column}").join("")}"
+  text.add("\nExplanation{",Look.".repeat(30)}")
+  for row in 0..30 {
+    text.add("\nS{row}{",v{row}{" lobe".repeat(row % 4 * 40)}".repeat(30)}")
+  }
+
+  match rng.below(3) {
+    0 => practice_app()
+    1 => app_for(Sheet.random(edit rng, max_species: 40).csv())
+    else => app_for(text)
+  }
+}
+
+test "opening a page and closing it changes nothing, then or later" (seed: u64) {
+  set_time_limit(120s)
+  var rng = random.new(seed)
+  app = random_app(edit rng)
+  size = (80 + rng.below(20), 24 + rng.below(4))
+  var plain = Run(app, size), paged = Run(app, size)
+  for _ in 0..10 {
+    keys = random_move(edit rng)
+    screen = plain.press(keys)
+    expect paged.press(keys) == screen
+
+    opener = ["c", "\r", "e", "?"][rng.below(4)]
+    _ = paged.press(opener)
+    if paged.app.screen is :key { continue }
+    paged.fidget(edit rng)
+    expect paged.press([opener, "\r", "\x1b"][rng.below(3)]) == screen
+  }
+}
+
+test "a spell of being too small leaves the arrows with their list" (seed: u64) {
+  set_time_limit(120s)
+  var rng = random.new(seed), run = Run(random_app(edit rng), (80, 24))
+  for _ in 0..10 {
+    _ = run.press(random_move(edit rng))
+    before = (run.session.focused_name(), run.app.column, run.app.species_cursor)
+    run.session.resize((rng.below(100), rng.below(11)))
+    _ = run.press("")
+    run.fidget(edit rng)
+    run.session.resize((80, 24))
+    _ = run.press("")
+    expect (run.session.focused_name(), run.app.column, run.app.species_cursor) == before
+  }
 }

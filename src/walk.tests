@@ -51,11 +51,16 @@ fn Notebook.press(edit self, pressed: Str, screen: Str) {
     @move_on()
   } else if pressed == "n" {
     @move_on()
+  } else if pressed == "\t" {
+    @is_on_species = not @is_on_species
   } else if pressed == up and not @is_on_species {
     @column = max(@column - 1, 0)
   } else if pressed == down and not @is_on_species {
     @column = min(@column + 1, @said.size - 1)
   }
+
+  // With no species left, there's only one list.
+  if @sheet.remaining(@said).is_empty() { @is_on_species = false }
 }
 
 fn shown_beside(screen: Str, pressed: Str) -> Text? {
@@ -125,7 +130,6 @@ test "after any keys, the screen shows what was typed and what follows from it" 
     expect screen.contains("╭ {title} ─") and screen.contains("│ About {name}.")
 
     pressed = typable[rng.below(typable.size)]
-    notebook.is_on_species = session.focused_name() == "species"
     notebook.press(pressed, screen)
     session.send_keys(pressed)
   }
