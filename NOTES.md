@@ -1,16 +1,5 @@
 # Notes
 
-## Open questions about the spec
-- **What is "the field" that a question should narrow?** Here it's the species that match every
-  answer. When no open question can separate those, it's both groups together, so the key goes on
-  to suggest questions that would expose a wrong answer.
-- **What is "expected"?** Each species in the field is taken to be as likely as any other, and to
-  show each value in its cell equally often. A blank cell may show any of the trait's values.
-- **Must a user's table explain every trait?** The spec says that each trait comes with an
-  explanation, so a table that lacks one is refused, with the trait's name.
-- **Should the arrows stay with the species after a comparison?** Closing any page gives them back
-  to the traits, so comparing the next species takes a Tab first, and ↓ alone changes the question.
-
 ## Rules that must always hold
 1. One wrong answer never loses the right lichen.
 2. A trait that the table leaves blank never counts against a species.
@@ -23,13 +12,21 @@
 6. The invented practice set is never shown without a label that says so.
 7. A cell with a question mark in it never counts against its species.
 8. A digit only ever answers with a choice that's on the screen beside that digit.
+9. Opening a page and closing it leaves the user exactly where they were.
 
 ## Other rules
+- The field that a question should narrow is the species that match every answer. When no open
+  question can separate those, it's both groups together, so the key goes on to suggest questions
+  that would expose a wrong answer.
+- For what's expected, each species in the field is taken to be as likely as any other, and to show
+  each value in its cell equally often. A blank cell may show any of the trait's values.
 - Of equally good questions, the one that comes first in the table is suggested. Both groups of
   species are listed in the table's order, and a trait's choices in the order they first appear.
   Rounding can break a tie the other way, but only for a trait with over 16 choices.
 - An answer or a skip moves on to the suggested question. If there's none, the cursor stays.
 - Undo returns to the question that it takes back, or to the first trait if it undoes starting over.
+- After a comparison, an explanation, the help or a terminal that was too small, the arrows belong
+  to the list that had them, with its cursor where it was. A page doesn't scroll either list.
 - The list of species goes back to its top whenever a reply is given or taken back.
 - Choices are offered up to nine at a time, and fewer if together they are over 320 columns long.
   One that's wider than 300 is offered cut short, ending in "…", and counts as 300. It's still the
@@ -37,8 +34,8 @@
 - A choice is offered without its soft hyphens and zero-width spaces.
 - The main screen needs room for its title, three rows inside each list, the summary, one row of
   the explanation, and the choices on offer with "m more choices", or the note that there are none.
-  It also needs 8 columns, to put a choice beside its digit. Short of more room than that, the
-  explanation shrinks first, and then the footer's list of keys.
+  It also needs 8 columns, to put a choice beside its digit. To leave that room, the explanation
+  shrinks first, and then the footer's list of keys.
 - Without that room, the key says "The terminal is too small. Make it larger, or press q to quit."
   below its title or the practice label. No key or click of its own works then but quitting, and the
   replies, the question and the steps to undo are kept. The other pages are shown at any size.
@@ -56,4 +53,5 @@
 - Invisible characters, such as a zero-width space or a soft hyphen, don't make a name or a value
   different, and a cell that has nothing else is blank.
 - A table is refused, with the reason and exit code 1, if it has no traits or no species, if a name
-  is missing or repeated, or if a row has more or fewer cells than the first.
+  is missing or repeated, if a trait has no explanation, or if a row has more or fewer cells than
+  the first.

@@ -65,6 +65,8 @@ stop at the program's state, before it's drawn, and don't rule out a panic.
 - Choosing one of the choices on offer records that choice, for the question being asked. That, a
   skip or a clearing changes no other reply, and moving about or opening a page changes none. Which
   key does which is only tested.
+- Opening and closing a page keeps the replies, the question, the choices on offer and the species'
+  cursor. That the arrows return to their list, scrolled as it was, is only tested.
 - The summary below the species is always that of the present answers. Its words are only tested.
 - A trait counts as telling two lookalikes apart exactly when both record it and they share no value.
 - Given how many rows the summary and the choices take, the main screen is refused exactly when they
@@ -86,7 +88,8 @@ Other tests at that size check that each choice is shown in full beside its digi
 to 300 columns, that a disagreement too tall for its pane keeps the start of both sides, and that
 long names don't crowd it out. With long and awkward names and choices, at random sizes, a digit
 answers just when its choice is drawn beside it, and the key asks for a larger terminal just when it
-lacks room. Random keys and clicks then change nothing.
+lacks room. Random keys and clicks then change nothing. A run that opens and closes a page after
+each random key shows the same screens as one that doesn't.
 
 Reading a table is only tested, including which of its cells are blank. Random tables are read the
 same whatever their separator, empty rows and columns, or invisible characters, and no answer counts

@@ -30,6 +30,13 @@ test "the arrows go round the other species" {
     and after("2c{right}{right}{right}") == after("2c")
 }
 
+test "the arrows scroll a long comparison, and each lookalike starts at the top" {
+  app = app_for("Species,Rim\nExplanation,Edge.\nA,{"lobe ".repeat(200)}\nB,flat\nC,raised")
+  expect screen_after(app, "c{down}") != screen_after(app, "c")
+  expect screen_after(app, "c{down}{right}") == screen_after(app, "c{right}")
+  expect screen_after(app, "c{right}{down}") != screen_after(app, "c{right}")
+}
+
 test "any species that remains can be compared" {
   expect after("2\t{down}{down}\r").contains("Alpha Delta You said")
 }

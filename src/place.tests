@@ -1,7 +1,6 @@
 // Checks that the user's place on the main screen is kept while something else is shown.
 import random
 import extra/term_ui as ui
-import extra/tui
 import ./app { App }
 import ./look
 import ./model { Sheet }
@@ -26,6 +25,15 @@ test "after the help or an explanation, the arrows belong to the list that had t
   expect screen_after(practice_app(), "??{down}").contains("╭ Color ─")
 }
 
+test "the place outlasts other lookalikes, and a page that's closed on a small terminal" {
+  var app = practice_app(), session = ui.Session.new((80, 24), look.theme)
+  _ = typed(edit session, edit app, "\t{down}c{each("", "\x1b[C")}")
+  session.resize(each((80, 24), (40, 12)))
+  _ = typed(edit session, edit app, "c")
+  session.resize((80, 24))
+  expect is_comparing(typed(edit session, edit app, "{down}c"), "Phoenix dandruff")
+}
+
 // A run of the program, on a terminal of its own.
 type Run { app: App, session: ui.Session }
 
@@ -33,10 +41,12 @@ fn Run.new(take app: App, size: (Int, Int)) -> Run {
   Run { app, session: ui.Session.new(size, look.theme) }
 }
 
-// Returns the screen with its styles, which show the cursor and the list that has the arrows.
-fn Run.press(edit self, keys: Str) -> List<List<tui.Run>> {
+// Returns the screen, the cursor's entry and the list that has the arrows. The scroll bars are left
+// out, since their length is an estimate that depends on earlier frames.
+fn Run.press(edit self, keys: Str) -> (Text, Text, Text?) {
   @session.send_keys(keys)
-  render(edit @session, edit @app).runs()
+  frame = render(edit @session, edit @app)
+  (frame.text().replace("┃", " "), ui.highlighted_text(frame), @session.focused_name())
 }
 
 // Presses keys and clicks at random, apart from those that close a page or quit.

@@ -36,18 +36,16 @@ pub fn show(edit app: App) {
   claim if (old app).source is :practice { practice_label called }
 
   title(app.source)
-  match app.screen {
-    :key => ui.with_size((columns, rows) => {
-      if Layout.of(app, columns, rows) is some(layout) {
-        key_screen(edit app, layout)
-      } else {
-        ui.text("The terminal is too small. Make it larger, or press q to quit.")
-      }
-    })
-    :comparison(comparison) => comparison_view.show(edit app, comparison)
-    :explanation => help_view.explanation(edit app)
-    :help => help_view.help(edit app)
-  }
+  ui.with_size((columns, rows) => {
+    fitted = Layout.of(app, columns, rows)
+    lists(edit app, fitted?.room.lists else 0, is_shown: app.screen is :key and fitted is not none)
+    match app.screen {
+      :key => if fitted is some(layout) { below_lists(edit app, layout) } else { too_small() }
+      :comparison(comparison) => comparison_view.show(edit app, comparison)
+      :explanation => help_view.explanation(edit app)
+      :help => help_view.help(edit app)
+    }
+  })
 
   if ui.is_pressed(:char('q')) { ui.quit() }
 }
@@ -86,16 +84,35 @@ fn Layout.of(app: App, columns: Size, rows: Size) -> Layout? {
 
 fn text_rows(text: Str, columns: Size) -> Size { tui.wrap([Run { text }], columns).size }
 
-fn key_screen(edit app: App, layout: Layout) {
-  ui.row(height: :fill, () => {
-    ui.panel("Traits", width: :percent(42), () => traits(edit app))
+fn too_small() {
+  ui.text("The terminal is too small. Make it larger, or press q to quit.")
+
+  // The hidden lists would take these.
+  ui.intercept_keys(event => event is :key(:up | :down | :page_up | :page_down | :home | :end, _))
+}
+
+// A list that isn't drawn forgets how far it was scrolled, so these are always drawn, with no
+// height while something else is shown. `rows` is the room inside each when they're shown.
+fn lists(edit app: App, rows: Size, is_shown: Bool) {
+  if ui.has_changed("lists shown", "{is_shown}") {
+    if is_shown {
+      ui.focus(if app.is_on_species { "species" } else { "traits" })
+    }
+  } else if is_shown {
+    app.is_on_species = ui.has_focus("species")
+  }
+
+  ui.row(height: if is_shown { :fill } else { :fixed(0) }, () => {
+    ui.panel("Traits", width: :percent(42), () => traits(edit app, is_shown))
     field = app.inquiry.field
     counts = "{wording.matches(field.matches.size)}, {wording.near_misses(field.near_misses.size)}"
     ui.panel("Species: {counts}", width: :fill, () => {
-      ui.with_size((columns, rows) => species(edit app, Pane { columns, rows }))
+      ui.with_size((columns, _) => species(edit app, Pane { columns, rows }, is_shown))
     })
   })
+}
 
+fn below_lists(edit app: App, layout: Layout) {
   indented(1, app.summary, look.strong)
   question(edit app, layout)
   ui.column(height: :fixed(layout.room.parts.footer), padding: (1, 0), () => {
@@ -112,9 +129,10 @@ fn key_screen(edit app: App, layout: Layout) {
   if ui.is_pressed(:char('?')) { app.show_help() }
 }
 
-fn traits(edit app: App) {
+fn traits(edit app: App, takes_focus: Bool) {
   count = app.inquiry.replies.size
-  selected = ui.list("traits", count, app.column, column => trait_line(app.inquiry, column))
+  selected =
+    ui.list("traits", count, app.column, takes_focus, column => trait_line(app.inquiry, column))
   app.ask(selected)
 }
 
@@ -135,7 +153,7 @@ fn trait_line(inquiry: Inquiry, column: Size) {
 }
 
 // The list has the matches, then a heading, and then the near misses.
-fn species(edit app: App, pane: Pane) {
+fn species(edit app: App, pane: Pane, takes_focus: Bool) {
   field = app.inquiry.field
   heading = field.matches.size
   count = heading + if field.near_misses.is_empty() { 0 } else { 1 + field.near_misses.size }
@@ -144,7 +162,8 @@ fn species(edit app: App, pane: Pane) {
   }
 
   before = app.species_cursor + if app.species_cursor >= heading { 1 } else { 0 }
-  after = ui.list("species", count, before, item => species_line(app.inquiry, item, pane))
+  after =
+    ui.list("species", count, before, takes_focus, item => species_line(app.inquiry, item, pane))
 
   // The cursor steps over the heading.
   is_past_heading = after > heading or (after == heading and before > heading and heading > 0)
