@@ -198,7 +198,7 @@ test "80 by 24 has room for the longest summary and the tallest choices together
   }
 }
 
-test "while the terminal is too small, nothing works but quitting" (picks: List<u8>) {
+test "while the terminal is too small, nothing works but quitting" (picks: [u8; 16]) {
   set_time_limit(120s)
   var app = practice_app(), session = ui.Session.new((80, 24), look.theme)
   before = typed(edit session, edit app, "1s{up}")
