@@ -19,10 +19,10 @@ in a dimmer second group, the *near misses*, with the disagreement named.
 | c | Compare a species with its lookalikes, and step through them with ← → |
 | r, ?, q | Start over, help, quit |
 
-If the terminal lacks room for the question, its choices and some of each list, the key says that
-it's too small, and takes no answer until you enlarge it. At 80 by 24 or larger that message never
-appears, whatever the table. A choice that's wider than 300 columns is offered cut short, and
-comparing species shows it in full.
+If the terminal lacks room for the question, its choices, the summary and three rows of each list,
+the key says that it's too small, and you can only enlarge it or quit.
+At 80 by 24 or larger, that message never appears, whatever the table.
+A choice that's wider than 300 columns is offered cut short, and comparing species shows it in full.
 
 ## Your own table
 Save a spreadsheet as CSV in UTF-8, with commas, semicolons or tabs. This one is invented too:
@@ -89,7 +89,7 @@ to 300 columns, that a disagreement too tall for its pane keeps the start of bot
 long names don't crowd it out. With long and awkward names and choices, at random sizes, a digit
 answers just when its choice is drawn beside it, and the key asks for a larger terminal just when it
 lacks room. Random keys and clicks then change nothing. A run that opens and closes a page after
-each random key shows the same screens as one that doesn't.
+each random key shows the same screens as one that doesn't, scroll bars aside.
 
 Reading a table is only tested, including which of its cells are blank. Random tables are read the
 same whatever their separator, empty rows and columns, or invisible characters, and no answer counts

@@ -24,10 +24,10 @@ pub type App {
   pub readonly inquiry: Inquiry,
   pub readonly screen: Screen = :key,
   pub readonly summary: Text = "",
-  pub readonly column: Size = 0,  // the question that's being asked
+  pub readonly column: Size = 0,        // the question that's being asked
   pub readonly first_choice: Size = 0,  // the choice that the key 1 stands for
-  pub species_cursor: Size = 0,  // a position in the field's rows
-  pub is_on_species: Bool = false,  // whether the arrows move that cursor, or change the question
+  pub species_cursor: Size = 0,         // a position in the field's rows
+  pub is_on_species: Bool = false,      // whether that list has the arrows
 }
   claim @column < @inquiry.key.traits.size
   claim @first_choice == 0 or @first_choice < @inquiry.key.traits[@column].choices.size

@@ -94,6 +94,7 @@ fn too_small() {
 // A list that isn't drawn forgets how far it was scrolled, so these are always drawn, with no
 // height while something else is shown. `rows` is the room inside each when they're shown.
 fn lists(edit app: App, rows: Size, is_shown: Bool) {
+  // Hidden lists give up the focus, so it's handed back when they reappear.
   if ui.has_changed("lists shown", "{is_shown}") {
     if is_shown {
       ui.focus(if app.is_on_species { "species" } else { "traits" })
