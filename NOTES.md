@@ -1,5 +1,9 @@
 # Notes
 
+## Open questions
+- Some floras write rare extremes without their dashes, as in `(8)10-15(18)`. The ticket only gives
+  `(8-)10-15(-18)`, so the shorter form has the table refused. Should it be read?
+
 ## Rules that must always hold
 1. One wrong answer never loses the right lichen.
 2. A trait that the table leaves blank never counts against a species.
@@ -13,16 +17,22 @@
 7. A cell with a question mark in it never counts against its species.
 8. A digit only ever answers with a choice that's on the screen beside that digit.
 9. Opening a page and closing it leaves the user exactly where they were.
+10. A measurement that touches a species' range, even at its very end, never counts against it.
+11. One wrong measurement, however far off, never loses the right lichen.
+12. Nothing that's typed changes a reply until Enter accepts it.
 
 ## Other rules
 - The field that a question should narrow is the species that match every answer. When no open
   question can separate those, it's both groups together, so the key goes on to suggest questions
   that would expose a wrong answer.
 - For what's expected, each species in the field is taken to be as likely as any other, and to show
-  each value in its cell equally often. A blank cell may show any of the trait's values.
+  each value in its cell equally often. A blank cell may show any of the trait's values. For a
+  measured trait, a specimen gives each hundredth in its cell equally often, and a blank gives each
+  from the least to the greatest that the whole table records.
 - Of equally good questions, the one that comes first in the table is suggested. Both groups of
   species are listed in the table's order, and a trait's choices in the order they first appear.
-  Rounding can break a tie the other way, but only for a trait with over 16 choices.
+  Rounding can break a tie the other way, but only for a trait with over 16 choices, or whose
+  measurements cover over 16 hundredths.
 - An answer or a skip moves on to the suggested question. If there's none, the cursor stays.
 - Undo returns to the question that it takes back, or to the first trait if it undoes starting over.
 - After a comparison, an explanation, the help or a terminal that was too small, the arrows belong
@@ -36,16 +46,20 @@
   the explanation, and the choices on offer with "m more choices", or the note that there are none.
   It also needs 8 columns, to put a choice beside its digit. To leave that room, the explanation
   shrinks first, and then the footer's list of keys.
+- In place of choices, a measured question needs room for its prompt, 20 typed characters and "That
+  isn't a number or a range." It needs that from the start, so typing never uses up the room.
 - Without that room, the key says "The terminal is too small. Make it larger, or press q to quit."
   below its title or the practice label. No key or click of its own works then but quitting, and the
-  replies, the question and the steps to undo are kept. The other pages are shown at any size.
+  replies, the question, the typing and the steps to undo are kept. The other pages are shown at any
+  size.
 - A near miss that's taller than its pane has its name, its values and the answer each cut short.
   Comparing it shows them in full.
 - A skipped question isn't suggested again, but it can still be answered. When only skipped
   questions could separate the candidates, the key names up to three of them.
 - The summary cuts a name short at 60 columns, or at 30 in its list of skipped questions.
 - A question counts as separating a species from one that leaves it blank, if some answer would
-  count against the first.
+  count against the first. For a measured trait that's any answer that could be typed, so only a
+  cell of 0-9999.99 is as good as a blank.
 - Starting over can be undone. Answers aren't saved when the program ends.
 - A species' lookalikes are all the others: matches, then near misses, then those ruled out. Within
   each, the one that the fewest traits tell apart comes first.
@@ -55,3 +69,17 @@
 - A table is refused, with the reason and exit code 1, if it has no traits or no species, if a name
   is missing or repeated, if a trait has no explanation, or if a row has more or fewer cells than
   the first.
+
+## Other rules for measurements
+- Brackets with nothing in them aren't a unit, so `Spores []` isn't measured.
+- A point or a comma needs a decimal after it, so `5.` isn't a number. Leading zeros don't matter.
+- A single number may have rare extremes too, as in `(8-)10(-12)`.
+- A measured cell that has nothing but `|` is blank, as in any trait. The numbers in a cell that's in
+  doubt don't count toward the trait's least and greatest.
+- A cell is shown as written, but with single spaces, like the rest of the table.
+- `-` doesn't start typing, and pasted text is ignored. Until typing starts, Backspace undoes and
+  Enter compares, as for any question.
+- Typing goes on until Enter accepts it or Esc drops it, even if it has all been erased. Enter then
+  says that it isn't a number or a range. That message stays until the typing changes.
+- While the user types, the footer lists just the keys that work. The terminal's own Ctrl-C, Ctrl-Z
+  and Ctrl-L still quit, suspend and redraw.
