@@ -27,7 +27,7 @@ pub spec fn can_separate(key: Key, rows: [Size], column: Int) -> Bool {
 
 spec fn cell_at(key: Key, row: Int, column: Int) -> [Size] {
   if not (0 <= row < key.species.size and 0 <= column < key.traits.size) { return [] }
-  key.species[row].cells[column]
+  key.species[row].cells[column].choices()
 }
 
 spec fn is_listed(cell: [Size], choice: Int) -> Bool {
@@ -195,7 +195,7 @@ fn score(key: Key, rows: [Size], column: Size) -> i128 {
   for at, row in rows {
     invariant is_tally(key, rows[..at], column, listing, blanks)
 
-    cell = key.species[row].cells[column]
+    cell = key.species[row].cells[column].choices()
     if cell.is_empty() { blanks += 1 }
     spec before = listing
     for done, choice in cell {
@@ -216,7 +216,7 @@ fn score(key: Key, rows: [Size], column: Size) -> i128 {
   for at, row in rows {
     invariant total == from_blanks + recorded_shares(key, rows[..at], column, listing)
 
-    cell = key.species[row].cells[column]
+    cell = key.species[row].cells[column].choices()
     if not cell.is_empty() {
       prove cell.sum(choice => listing[choice]) == cell.sum(choice => listing.get(choice) else 0)
       total += average(cell.sum(choice => listing[choice]), cell.size)

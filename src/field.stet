@@ -17,8 +17,8 @@ pub type Standing = matches | near_miss(Size) | ruled_out
 pub spec fn contradicts(species: Species, replies: [Reply], column: Int) -> Bool {
   0 <= column < min(replies.size, species.cells.size)
     and replies[column] is :chose(choice)
-    and species.cells[column].size > 0
-    and not species.cells[column].has(choice)
+    and species.cells[column] is :listed(choices)
+    and not choices.has(choice)
 }
 
 pub spec fn fits_all(species: Species, replies: [Reply]) -> Bool {
@@ -123,7 +123,7 @@ pub proof fn no_species_is_listed_twice(key: Key, replies: [Reply]) {
 // Whatever is said about a trait that's blank for a species, it stands where it did.
 pub proof fn a_blank_never_counts(species: Species, before: [Reply], after: [Reply]) {
   require before.size == species.cells.size, after.size == species.cells.size
-  require every column, cell in species.cells { cell.is_empty() or before[column] == after[column] }
+  require every column, cell in species.cells { cell is :blank or before[column] == after[column] }
 
   claim standing(species, before) == standing(species, after)
 }
@@ -139,7 +139,7 @@ pub proof fn one_wrong_answer_is_forgiven(
 ) {
   require row < key.species.size, specimen.size == key.traits.size, replies.size == key.traits.size
   require every column, cell in key.species[row].cells {
-    cell.is_empty() or cell.has(specimen[column])
+    cell is :blank or cell.choices().has(specimen[column])
   }
 
   require every column, reply in replies {

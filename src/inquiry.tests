@@ -37,7 +37,7 @@ test "following the suggestions with one wrong answer keeps every practice speci
     for wrong in 0..species.cells.size {
       var inquiry = copy start
       while inquiry.advice.column() is some(column) {
-        truth = species.cells[column].first() else 0  // A blank may show anything.
+        truth = species.cells[column].choices().first() else 0  // A blank may show anything.
         choices = start.key.traits[column].choices.size
         inquiry.reply(column, :chose(if column == wrong { (truth + 1) % choices } else { truth }))
         expect inquiry.field.rows().has(row)

@@ -3,8 +3,15 @@
 
 pub data Trait { name: Text, explanation: Text, choices: List<Text> }
 
-// The choices that a species may show for one trait, in rising order. A blank cell is empty.
-pub type Cell = List<Size> where every at in 1..it.size { it[at - 1] < it[at] }
+// Some of a trait's choices, in rising order.
+pub type Listed = List<Size> where it.size > 0 and every at in 1..it.size { it[at - 1] < it[at] }
+
+// What a species may show for one trait.
+pub type Cell = blank | listed(Listed)
+
+pub fn Cell.choices(self) -> [Size] {
+  if self is :listed(choices) { choices } else { [] }
+}
 
 // `cells` has one cell for each trait.
 pub data Species { name: Text, notes: Text = "", cells: List<Cell> }
@@ -12,16 +19,17 @@ pub data Species { name: Text, notes: Text = "", cells: List<Cell> }
 pub data Key { traits: List<Trait>, species: List<Species> }
   where every one in species {
     one.cells.size == traits.size and every column in 0..traits.size {
-      every choice in one.cells[column] { choice < traits[column].choices.size }
+      every choice in one.cells[column].choices() { choice < traits[column].choices.size }
     }
   }
 
-pub fn allows(cell: [Size], choice: Int) -> Bool {
+pub fn allows(cell: Cell, choice: Int) -> Bool {
   // A blank never counts against a species.
-  claim if cell.is_empty() { result }
-  claim if not cell.is_empty() {
-    result == any listed in cell { listed == choice }
+  claim if cell is :blank { result }
+  claim if cell is :listed(choices) {
+    result == any listed in choices { listed == choice }
   }
 
-  cell.is_empty() or cell.any(listed => listed == choice)
+  :listed(choices) = cell else return true
+  choices.any(listed => listed == choice)
 }

@@ -161,10 +161,10 @@ fn Choices.read_cell(edit self, text: Str) -> Cell {
     if value.has('?') { is_unknown = true } else { listed.push(@position_of(value)) }
   }
 
-  if is_unknown { return [] }
+  if is_unknown or listed.is_empty() { return :blank }
   listed.sort()
   listed.dedup()
-  listed
+  :listed(listed)
 }
 
 fn Choices.position_of(edit self, value: Str) -> Size {

@@ -15,19 +15,21 @@ test "a table is read with its explanations and notes" {
       Trait { name: "Surface", explanation: "Under it.", choices: ["bark"] },
     ],
     species: [
-      Species { name: "One", notes: "Common.", cells: [[0], [0]] },
-      Species { name: "Two", cells: [[0, 1], []] },
+      Species { name: "One", notes: "Common.", cells: [:listed([0]), :listed([0])] },
+      Species { name: "Two", cells: [:listed([0, 1]), :blank] },
     ],
   }
 }
 
 test "case, spaces and repeats don't make a new choice" {
   key = parse("{top}One,Pale gray,bark\nTwo, pale\u{a0} GRAY | pale gray ,Bark\n")
-  expect key.traits[0].choices == ["Pale gray"] and key.species[1].cells == [[0], [0]]
+  expect key.traits[0].choices == ["Pale gray"]
+    and key.species[1].cells == [:listed([0]), :listed([0])]
 }
 
 test "spaces and question marks are blanks" {
-  expect cells_of("One,{each("", " ", "\u{a0}", "?", "|", "gray|?")},bark") == [[[], [0]]]
+  expect cells_of("One,{each("", " ", "\u{a0}", "?", "|", "gray|?")},bark")
+    == [[:blank, :listed([0])]]
 }
 
 test "no answer counts against a cell with a question mark in it" (before: Text, after: Text) {
@@ -92,7 +94,7 @@ test "each cell reads back as the values that were written in it" (written: List
 
   key = parse("{top}{rows}")
   for row, colors in written {
-    found = key.species[row + 1].cells[0].map(choice => key.traits[0].choices[choice])
+    found = key.species[row + 1].cells[0].choices().map(choice => key.traits[0].choices[choice])
     expect Set.of(found) == Set.of(colors.map(color => "{color.name}"))
   }
 }

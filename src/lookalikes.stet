@@ -1,7 +1,7 @@
 // Compares two species, trait by trait.
 import ./field { Standing, standing }
 import ./inquiry { Inquiry }
-import ./key { Key }
+import ./key { Cell, Key }
 
 // How two cells compare, with the most telling first.
 pub table Contrast | mark: Str {
@@ -12,17 +12,17 @@ pub table Contrast | mark: Str {
 }
 
 // A blank never tells two species apart, and nor does a trait in which they share a value.
-spec fn tells_apart(a: [Size], b: [Size]) -> Bool {
-  a.size > 0 and b.size > 0 and every choice in a { not b.has(choice) }
+spec fn tells_apart(a: Cell, b: Cell) -> Bool {
+  a is :listed(ours) and b is :listed(theirs) and every choice in ours { not theirs.has(choice) }
 }
 
-pub fn contrast(a: [Size], b: [Size]) -> Contrast {
+pub fn contrast(a: Cell, b: Cell) -> Contrast {
   claim (result is :apart) == tells_apart(a, b)
-  claim (result is :unknown) == (a.size == 0 or b.size == 0)
-  claim (result is :same) == (a.size > 0 and a == b)
+  claim (result is :unknown) == (a is :blank or b is :blank)
+  claim (result is :same) == (a is not :blank and a == b)
 
-  if a.is_empty() or b.is_empty() { return :unknown }
-  if not a.any(choice => b.has(choice)) { return :apart }
+  if a is :blank or b is :blank { return :unknown }
+  if not a.choices().any(choice => b.choices().has(choice)) { return :apart }
   if a == b { :same } else { :overlapping }
 }
 

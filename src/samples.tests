@@ -19,7 +19,9 @@ pub fn key_of(rows: [Str]) -> Key {
   Key { traits, species }
 }
 
-fn cell_of(word: Str) -> Cell { word.bytes.filter(c => c != '-').map(c => Size(c - 'a')) }
+fn cell_of(word: Str) -> Cell {
+  if word == "-" { :blank } else { :listed(word.bytes.map(c => Size(c - 'a'))) }
+}
 
 // Reads a letter for each trait: a choice, a dot if it's open, or s if it's skipped.
 pub fn replies_of(letters: Str) -> List<Reply> {

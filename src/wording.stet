@@ -36,9 +36,10 @@ pub fn reply(key: Key, column: Size, given: Reply) -> Text {
 }
 
 pub fn cell(key: Key, row: Size, column: Size) -> Text {
-  listed = key.species[row].cells[column]
-  if listed.is_empty() { return "not recorded" }
-  listed.map(choice => key.traits[column].choices[choice]).join(" or ")
+  match key.species[row].cells[column] {
+    :blank => "not recorded"
+    :listed(choices) => choices.map(choice => key.traits[column].choices[choice]).join(" or ")
+  }
 }
 
 // Returns what the table records, and what was answered.
