@@ -1,4 +1,5 @@
-import ./screens { app_for, down, practice_app, screen_after }
+import ./samples { spores }
+import ./screens { app_for, closed_up, down, practice_app, screen_after }
 
 const right = "\x1b[C"
 const left = "\x1b[D"
@@ -55,4 +56,19 @@ test "a table's only species has no lookalike" {
 test "the practice set is labeled here too" {
   screen = screen_after(practice_app(), "c")
   expect screen.starts_with(" INVENTED PRACTICE SET") and screen.contains("Lookalike 1 of 23")
+}
+
+// The unit of the spores wraps onto the next row.
+test "measurements are compared by their numbers, and shown as written" {
+  (steps, name, one, other) = each(
+    (0, "Beta", "~ Spore length 10-15 12–18", "~ Lobe width [mm] 0.5-1.1 1,1 - 3"),
+    (1, "Gamma", "~ Spore length 10-15 (14-)16-20(-22)", "= Lobe width [mm] 0.5-1.1 0.5-1.10"),
+    (2, "Epsilon", "? Spore length 10-15 not recorded", "? Lobe width [mm] 0.5-1.1 not recorded"),
+    (3, "Delta", "≠ Spore length 10-15 30", "≠ Form leafy crusty"),
+  )
+
+  screen = closed_up(screen_after(app_for(spores), "\r{right.repeat(steps)}"))
+  expect screen.contains("Alpha {name} You said")
+    and screen.contains(one)
+    and screen.contains(other)
 }

@@ -1,13 +1,17 @@
 // A table of species and traits. Other modules name a species, a trait or one of a trait's choices
 // by its position here.
+import ./measure { Span }
 
-pub data Trait { name: Text, explanation: Text, choices: List<Text> }
+// A measured trait has an `extent` in place of choices, from the least number that the table
+// records for it to the greatest. A trait that's blank throughout has neither.
+pub data Trait { name: Text, explanation: Text, choices: List<Text>, extent: Span? = none }
+  where extent is none or choices.is_empty()
 
 // Some of a trait's choices, in rising order.
 pub type Listed = List<Size> where it.size > 0 and every at in 1..it.size { it[at - 1] < it[at] }
 
 // What a species may show for one trait.
-pub type Cell = blank | listed(Listed)
+pub type Cell = blank | listed(Listed) | measured(Span, written: Text)
 
 pub fn Cell.choices(self) -> [Size] {
   if self is :listed(choices) { choices } else { [] }
@@ -18,10 +22,17 @@ pub data Species { name: Text, notes: Text = "", cells: List<Cell> }
 
 pub data Key { traits: List<Trait>, species: List<Species> }
   where every one in species {
-    one.cells.size == traits.size and every column in 0..traits.size {
-      every choice in one.cells[column].choices() { choice < traits[column].choices.size }
-    }
+    one.cells.size == traits.size
+      and every column in 0..traits.size { one.cells[column].belongs_to(traits[column]) }
   }
+
+pub fn Cell.belongs_to(self, owner: Trait) -> Bool {
+  match self {
+    :blank => true
+    :listed(choices) => choices.all(choice => choice < owner.choices.size)
+    :measured(span, _) => owner.extent is some(extent) and extent.covers(span)
+  }
+}
 
 pub fn allows(cell: Cell, choice: Int) -> Bool {
   // A blank never counts against a species.

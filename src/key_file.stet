@@ -2,6 +2,7 @@
 import csv
 import unicode
 import ./key { Cell, Key, Species, Trait }
+import ./measure { Span }
 
 pub type Problem =
   | no_traits
@@ -13,6 +14,7 @@ pub type Problem =
   | wrong_width(line: Int, found: Int, expected: Int)
   | unnamed_species(line: Int)
   | repeated_species(line: Int, name: Text)
+  | bad_measurement(line: Int, name: Text, cell: Text)
 
 pub Problem is Shown {
   fn text(self) -> LogLine {
@@ -27,6 +29,8 @@ pub Problem is Shown {
         "line {line}: the number of cells is {found}, but the first row has {expected}"
       :unnamed_species(line) => "line {line}: the species has no name"
       :repeated_species(line, name) => "line {line}: the species {name} is listed twice"
+      :bad_measurement(line, name, cell) =>
+        "line {line}: {cell} under {name} isn't a number or a rising range, from 0.00 to 9999.99"
     }
   }
 }
@@ -37,7 +41,13 @@ type Row { line: Int, cells: List<Text> }
 type Layout { names: Size, traits: List<Size>, notes: Size? }
 
 // The values that one trait has had so far. Those with the same `spelling` are one choice.
-type Choices { names: List<Text> = [], positions: Map<Text, Size> = Map() }
+type Values {
+  heading: Text,
+  is_measured: Bool,
+  choices: List<Text> = [],
+  positions: Map<Text, Size> = Map(),
+  extent: Span? = none,
+}
 
 pub fn parse(text: Str) -> Key {
   rows = read_rows(text, separator_of(text))
@@ -50,14 +60,18 @@ pub fn parse(text: Str) -> Key {
     fail Problem.unexplained_trait(header.cells[at])
   }
 
-  var choices = List.filled(layout.traits.size, Choices {})
-  species = read_species(rows[2..], layout, edit choices)
+  var values = layout.traits.map(at => {
+    Values { heading: header.cells[at], is_measured: ends_with_unit(header.cells[at]) }
+  })
+
+  species = read_species(rows[2..], layout, edit values)
   var traits = List<Trait>()
   for column, at in layout.traits {
     traits.push(Trait {
       name: header.cells[at],
       explanation: explanations.cells[at],
-      choices: choices[column].names,
+      choices: values[column].choices,
+      extent: values[column].extent,
     })
   }
 
@@ -65,6 +79,13 @@ pub fn parse(text: Str) -> Key {
 }
 
 fn says_explanation(cell: Str) -> Bool { spelling(cell) is "explanation" | "explanations" }
+
+fn ends_with_unit(heading: Str) -> Bool {
+  name = without_invisibles(heading)
+  (_, some(rest)) = name.cut_last('[') else return false
+  (unit, some(after)) = rest.cut(']') else return false
+  not unit.is_blank() and after.is_empty()
+}
 
 // Returns the rows that have anything in them. A short row is refused and not padded, because a
 // missing comma would put its values under the wrong traits.
@@ -94,8 +115,10 @@ fn is_visible(text: Str) -> Bool {
 
 // Names and values are compared by this, which ignores case and invisible characters. Pasted text
 // often has those. They stay in what's shown, since some scripts need them.
-fn spelling(text: Str) -> Text {
-  unicode.name_key(unicode.split_where(text, c => unicode.is_default_ignorable(c)).join(""))
+fn spelling(text: Str) -> Text { unicode.name_key(without_invisibles(text)) }
+
+fn without_invisibles(text: Str) -> Text {
+  unicode.split_where(text, c => unicode.is_default_ignorable(c)).join("")
 }
 
 const separators: List<csv.Separator> = [',', ';', '\t']
@@ -135,7 +158,7 @@ fn layout_of(header: Row, rows: [Row]) -> Layout {
   layout
 }
 
-fn read_species(rows: [Row], layout: Layout, edit choices: [Choices]) -> List<Species> {
+fn read_species(rows: [Row], layout: Layout, edit values: [Values]) -> List<Species> {
   if rows.is_empty() { fail Problem.no_species }
 
   var species = List<Species>(), seen = Set<Text>()
@@ -145,7 +168,10 @@ fn read_species(rows: [Row], layout: Layout, edit choices: [Choices]) -> List<Sp
     if not seen.add(spelling(name)) { fail Problem.repeated_species(row.line, name) }
 
     var cells = List<Cell>()
-    for column, at in layout.traits { cells.push(choices[column].read_cell(row.cells[at])) }
+    for column, at in layout.traits {
+      cells.push(values[column].read_cell(row.cells[at], row.line))
+    }
+
     notes = if layout.notes is some(at) { row.cells[at] } else { "" }
     species.push(Species { name, notes, cells })
   }
@@ -154,8 +180,12 @@ fn read_species(rows: [Row], layout: Layout, edit choices: [Choices]) -> List<Sp
 }
 
 // A question mark in a value means that it's in doubt, so the cell is blank even if it has others.
-fn Choices.read_cell(edit self, text: Str) -> Cell {
+fn Values.read_cell(edit self, text: Str, line: Int) -> Cell {
   values = text.split('|').map(value => value.trim()).filter(value => is_visible(value))
+  if @is_measured {
+    return if values.is_empty() or text.has('?') { :blank } else { @read_measurement(text, line) }
+  }
+
   var listed = List<Size>(), is_unknown = false
   for value in values {
     if value.has('?') { is_unknown = true } else { listed.push(@position_of(value)) }
@@ -167,8 +197,15 @@ fn Choices.read_cell(edit self, text: Str) -> Cell {
   :listed(listed)
 }
 
-fn Choices.position_of(edit self, value: Str) -> Size {
-  position = @positions.get_or_insert(spelling(value), @names.size)
-  if position == @names.size { @names.push(value) }
+fn Values.read_measurement(edit self, text: Str, line: Int) -> Cell {
+  span =
+    measure.parse(without_invisibles(text)) else fail Problem.bad_measurement(line, @heading, text)
+  @extent = span.joined(@extent else span)
+  :measured(span, text)
+}
+
+fn Values.position_of(edit self, value: Str) -> Size {
+  position = @positions.get_or_insert(spelling(value), @choices.size)
+  if position == @choices.size { @choices.push(value) }
   position
 }

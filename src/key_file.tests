@@ -1,8 +1,10 @@
 import random
 import ./field { Field, Reply }
 import ./model { Sheet }
+import ./samples { spores }
 
 const top = "Species,Color,Surface\nExplanation,When dry.,What it grows on.\n"
+const measured_top = "Species;Spores [µm]\nExplanation;Ripe.\n"
 
 fn cells_of(rows: Str) -> List<List<Cell>> { parse("{top}{rows}").species.map(one => one.cells) }
 
@@ -203,4 +205,33 @@ test "any cell may have a separator or a quote in it" (seed: u64) {
 test "no text causes a panic" (text: Text) {
   _ = parse(text) catch _ {}
   _ = parse("{top}{text}") catch _ {}
+  _ = parse("{measured_top}One;{text}") catch _ {}
+}
+
+test "a measured trait has an extent in place of choices, and its cells are kept as written" {
+  key = parse(spores)
+  expect key.traits.map(one => one.extent)
+    == [none, Span { low: 1000, high: 3000 }, Span { low: 50, high: 300 }]
+  expect key.traits[1].choices.is_empty()
+  expect key.species[2].cells[1] == :measured(Span { low: 1400, high: 2200 }, "(14-)16-20(-22)")
+}
+
+test "a trait is measured just when its name ends with a unit in square brackets" {
+  for name in ["Spores[mm]", "Spores [dry] [ mm ] ", "Spores [mm]\u{200b}", "Notes [mm]"] {
+    expect parse("Species,{name}\nExplanation,Ripe.\nOne,1-2").traits[0].extent is not none
+  }
+
+  for name in ["Spores (mm)", "Spores [mm] dry", "Spores []", "Spores [ ]", "mm]", "Spores [mm"] {
+    expect parse("Species,{name}\nExplanation,Ripe.\nOne,1-2").traits[0].choices == ["1-2"]
+  }
+}
+
+test "a measured cell is blank or in doubt just as any other is" {
+  key = parse("{measured_top}One;{each("", " ", "\u{200b}", "|", "?", "15-10?", "8|16 (?)")}")
+  expect key.species[0].cells == [:blank] and key.traits[0].extent is none
+}
+
+test "no-break spaces and invisible characters don't change a measurement" {
+  expect parse("{measured_top}One;\u{200b}1\u{2060}0\u{a0}–\u{2009}15").traits[0].extent
+    == Span { low: 1000, high: 1500 }
 }

@@ -2,6 +2,7 @@
 import ./field { Standing, standing }
 import ./inquiry { Inquiry }
 import ./key { Cell, Key }
+import ./measure { share_a_number }
 
 // How two cells compare, with the most telling first.
 pub table Contrast | mark: Str {
@@ -13,17 +14,41 @@ pub table Contrast | mark: Str {
 
 // A blank never tells two species apart, and nor does a trait in which they share a value.
 spec fn tells_apart(a: Cell, b: Cell) -> Bool {
-  a is :listed(ours) and b is :listed(theirs) and every choice in ours { not theirs.has(choice) }
+  match (a, b) {
+    (:listed(ours), :listed(theirs)) => every choice in ours { not theirs.has(choice) }
+    (:measured(ours, _), :measured(theirs, _)) => not share_a_number(ours, theirs)
+    else => false
+  }
 }
 
+// Measurements are the same if both ends are, however they're written.
+spec fn is_same(a: Cell, b: Cell) -> Bool {
+  match (a, b) {
+    (:listed(ours), :listed(theirs)) => ours == theirs
+    (:measured(ours, _), :measured(theirs, _)) =>
+      ours.low == theirs.low and ours.high == theirs.high
+    else => false
+  }
+}
+
+// The cells are of one trait, so they're of one kind unless either is blank.
 pub fn contrast(a: Cell, b: Cell) -> Contrast {
   claim (result is :apart) == tells_apart(a, b)
   claim (result is :unknown) == (a is :blank or b is :blank)
-  claim (result is :same) == (a is not :blank and a == b)
+  claim (result is :same) == is_same(a, b)
 
-  if a is :blank or b is :blank { return :unknown }
-  if not a.choices().any(choice => b.choices().has(choice)) { return :apart }
-  if a == b { :same } else { :overlapping }
+  match (a, b) {
+    (:blank, _) | (_, :blank) => :unknown
+    (:listed(ours), :listed(theirs)) => {
+      if not ours.any(choice => theirs.has(choice)) { return :apart }
+      if ours == theirs { :same } else { :overlapping }
+    }
+    (:measured(ours, _), :measured(theirs, _)) => {
+      if not ours.overlaps(theirs) { return :apart }
+      if ours == theirs { :same } else { :overlapping }
+    }
+    else => panic("a trait has both choices and measurements")
+  }
 }
 
 // Returns each trait's column with its contrast, the most telling first.

@@ -3,6 +3,7 @@ import sockets { FakeSignals }
 import system { FakeDisk, FakeEnv, FakeLog, FakeStdin, FakeStdout }
 import unix { FakeTerminal }
 import extra/tui
+import ./samples { spores }
 
 with Env = FakeEnv.new(),
   Fs, Disk = FakeDisk.new(),
@@ -73,4 +74,15 @@ test "a table that can't be used is reported before the screen is taken" {
   Env.arguments = [name]
   expect main() == 1 and Stdout.out.is_empty()
   expect Log.lines.any(line => line.contains(message))
+}
+
+test "a measurement that can't be read is refused, with its line, trait and cell" {
+  run_as_written()
+  cell = each("15-10", "10 µm", "1.234", "8|16", "(12-)10-15", "1 200", "10000", "15–10")
+  Fs.files["mine.csv"] = spores.replace("10-15", cell).into_bytes()
+  Env.arguments = ["mine.csv"]
+  expect main() == 1 and Stdout.out.is_empty()
+  for part in ["line 3:", "Spore length [µm]", cell] {
+    expect Log.lines.any(line => line.contains(part))
+  }
 }

@@ -18,6 +18,13 @@ pub fn Span.overlaps(self, other: Span) -> Bool {
   @low <= other.high and other.low <= @high
 }
 
+pub fn Span.covers(self, other: Span) -> Bool { @low <= other.low and other.high <= @high }
+
+// Returns the narrowest span that covers both.
+pub fn Span.joined(self, other: Span) -> Span {
+  Span { low: min(@low, other.low), high: max(@high, other.high) }
+}
+
 // Returns the shortest form, with a point.
 pub fn Span.text(self) -> Text {
   if @low == @high { number_text(@low) } else { "{number_text(@low)}-{number_text(@high)}" }

@@ -2,6 +2,16 @@
 import ./field { Reply }
 import ./key { Cell, Key, Species, Trait }
 
+pub const spores = """
+  Species,Form,Spore length [µm],Lobe width [mm]
+  Explanation,Its shape.,Measure a ripe spore.,Measure near the tip.
+  Alpha,leafy,10-15,0.5-1.1
+  Beta,leafy,12–18,"1,1 - 3"
+  Gamma,leafy,(14-)16-20(-22),0.5-1.10
+  Delta,crusty,30,
+  Epsilon,crusty,about 9?,
+  """
+
 // Builds a key from rows such as "a ab -", which have a word for each trait. Every trait has the
 // choices a, b and c, and a dash is a blank.
 pub fn key_of(rows: [Str]) -> Key {

@@ -39,6 +39,7 @@ pub fn cell(key: Key, row: Size, column: Size) -> Text {
   match key.species[row].cells[column] {
     :blank => "not recorded"
     :listed(choices) => choices.map(choice => key.traits[column].choices[choice]).join(" or ")
+    :measured(_, written) => written
   }
 }
 
