@@ -1,9 +1,10 @@
 // Sorts the species by how well they agree with the answers.
-import ./key { Key, Species, allows }
+import ./key { Cell, Key, Species, allows, allows_measurement }
+import ./measure { Span, share_a_number }
 
 // What the user has said about one trait. A list of replies has one for each trait, in the table's
 // order, so it doesn't record which was given first.
-pub type Reply = open | skipped | chose(Size)
+pub type Reply = open | skipped | chose(Size) | measured(Span)
 
 // A species that disagrees with just one answer, which is the one for the trait in `column`.
 pub data NearMiss { row: Size, column: Size }
@@ -13,12 +14,15 @@ pub data Field { matches: List<Size>, near_misses: List<NearMiss> }
 
 pub type Standing = matches | near_miss(Size) | ruled_out
 
-// The table records this trait for the species, and the answer isn't among the recorded values.
+// The table records this trait for the species, and the answer isn't among the recorded values, or
+// shares no number with the recorded range.
 pub spec fn contradicts(species: Species, replies: [Reply], column: Int) -> Bool {
   0 <= column < min(replies.size, species.cells.size)
-    and replies[column] is :chose(choice)
-    and species.cells[column] is :listed(choices)
-    and not choices.has(choice)
+    and match (species.cells[column], replies[column]) {
+      (:listed(choices), :chose(choice)) => not choices.has(choice)
+      (:measured(span, _), :measured(answer)) => not share_a_number(span, answer)
+      else => false
+    }
 }
 
 pub spec fn fits_all(species: Species, replies: [Reply]) -> Bool {
@@ -56,13 +60,21 @@ pub fn standing(species: Species, replies: [Reply]) -> Standing {
     invariant every done in 0..column { contradicts(species, replies, done) == (missed == done) }
     invariant if missed is some(first) { first < column }
 
-    if reply is :chose(choice) and not allows(species.cells[column], choice) {
+    if not agrees(species.cells[column], reply) {
       if missed is not none { return :ruled_out }
       missed = column
     }
   }
 
   if missed is some(column) { :near_miss(column) } else { :matches }
+}
+
+fn agrees(cell: Cell, reply: Reply) -> Bool {
+  match reply {
+    :open | :skipped => true
+    :chose(choice) => allows(cell, choice)
+    :measured(answer) => allows_measurement(cell, answer)
+  }
 }
 
 pub fn Field.of(key: Key, replies: [Reply]) -> Field {
@@ -128,8 +140,21 @@ pub proof fn a_blank_never_counts(species: Species, before: [Reply], after: [Rep
   claim standing(species, before) == standing(species, after)
 }
 
-// `specimen` has the choice that a real lichen shows for each trait. If it's of the species in
-// `row`, and every answer but one describes it truly, that species is still listed.
+// A measurement that reaches a species' range, even at its very end, leaves it where it would stand
+// with that question open.
+pub proof fn touching_never_counts(species: Species, replies: [Reply], column: Size, answer: Span) {
+  require replies.size == species.cells.size, column < replies.size
+  require species.cells[column] is :measured(span, _)
+    and answer.low <= span.high
+    and span.low <= answer.high
+
+  claim standing(species, replies.with_item_at(column, :measured(answer)))
+    == standing(species, replies.with_item_at(column, :open))
+}
+
+// `specimen` has the choice that a real lichen shows for each trait, or what it measures in
+// hundredths. If it's of the species in `row`, and every answer but one describes it truly, that
+// species is still listed.
 pub proof fn one_wrong_answer_is_forgiven(
   key: Key,
   row: Size,
@@ -139,11 +164,19 @@ pub proof fn one_wrong_answer_is_forgiven(
 ) {
   require row < key.species.size, specimen.size == key.traits.size, replies.size == key.traits.size
   require every column, cell in key.species[row].cells {
-    cell is :blank or cell.choices().has(specimen[column])
+    match cell {
+      :blank => true
+      :listed(choices) => choices.has(specimen[column])
+      :measured(span, _) => span.has(specimen[column])
+    }
   }
 
   require every column, reply in replies {
-    if column != wrong and reply is :chose(choice) { choice == specimen[column] }
+    column == wrong or match reply {
+      :open | :skipped => true
+      :chose(choice) => choice == specimen[column]
+      :measured(answer) => answer.has(specimen[column])
+    }
   }
 
   claim Field.of(key, replies).rows().has(row)

@@ -1,4 +1,5 @@
-import ./samples { key_of, replies_of }
+import ./key_file
+import ./samples { key_of, measured, replies_of, spores }
 
 fn field_of(rows: [Str], letters: Str) -> Field { Field.of(key_of(rows), replies_of(letters)) }
 
@@ -21,4 +22,20 @@ test "a blank agrees with any answer" {
 test "a variable species agrees with each of its values, and no other" {
   expect field_of(["ac"], each("a", "c")).matches == [0]
   expect field_of(["ac"], "b").matches.is_empty()
+}
+
+test "a measurement agrees with each range that it touches, and with a blank" {
+  cases: List<(Text, List<Size>)> = [
+    ("14", [0, 1, 2, 4]),
+    ("19-30", [2, 3, 4]),
+    ("22", [2, 4]),
+    ("22.01-29.99", [4]),
+    ("0-10", [0, 4]),
+    ("0-9999.99", [0, 1, 2, 3, 4]),
+  ]
+
+  for (answer, rows) in cases {
+    field = Field.of(key_file.parse(spores), [:open, measured(answer), :open])
+    expect field.matches == rows and field.rows().size == 5
+  }
 }

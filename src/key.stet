@@ -1,6 +1,6 @@
 // A table of species and traits. Other modules name a species, a trait or one of a trait's choices
 // by its position here.
-import ./measure { Span }
+import ./measure { Span, share_a_number }
 
 // A measured trait has an `extent` in place of choices, from the least number that the table
 // records for it to the greatest. A trait that's blank throughout has neither.
@@ -43,4 +43,12 @@ pub fn allows(cell: Cell, choice: Int) -> Bool {
 
   :listed(choices) = cell else return true
   choices.any(listed => listed == choice)
+}
+
+pub fn allows_measurement(cell: Cell, answer: Span) -> Bool {
+  claim if cell is :blank { result }
+  claim if cell is :measured(span, _) { result == share_a_number(span, answer) }
+
+  :measured(span, _) = cell else return true
+  span.overlaps(answer)
 }

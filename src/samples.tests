@@ -1,6 +1,7 @@
 // Small tables for the tests of other modules.
 import ./field { Reply }
 import ./key { Cell, Key, Species, Trait }
+import ./measure
 
 pub const spores = """
   Species,Form,Spore length [µm],Lobe width [mm]
@@ -40,4 +41,8 @@ pub fn replies_of(letters: Str) -> List<Reply> {
     's' => Reply.skipped
     else => Reply.chose(Size(letter - 'a'))
   })
+}
+
+pub fn measured(text: Str) -> Reply {
+  :measured(measure.parse(text) else panic("it isn't a measurement"))
 }
