@@ -1,6 +1,8 @@
 // Chooses the question to suggest.
+import ./coverage
 import ./field { Field, Reply, is_rising }
 import ./key { Key, allows }
+import ./measure { Span, any_number, share_a_number }
 
 part proofs/score
 
@@ -19,6 +21,13 @@ pub type Advice =
 
 // Some answer for this trait would count against one of these species and not against another.
 pub spec fn can_separate(key: Key, rows: [Size], column: Int) -> Bool {
+  if extent_at(key, column) is not none {
+    return any answer: Span {
+      (any row in rows { accepts_range(key, row, column, answer) })
+        and (any row in rows { not accepts_range(key, row, column, answer) })
+    }
+  }
+
   0 <= column < key.traits.size and any choice in 0..key.traits[column].choices.size {
     (any row in rows { accepts(key, row, column, choice) })
       and (any row in rows { not accepts(key, row, column, choice) })
@@ -28,6 +37,21 @@ pub spec fn can_separate(key: Key, rows: [Size], column: Int) -> Bool {
 spec fn cell_at(key: Key, row: Int, column: Int) -> [Size] {
   if not (0 <= row < key.species.size and 0 <= column < key.traits.size) { return [] }
   key.species[row].cells[column].choices()
+}
+
+spec fn extent_at(key: Key, column: Int) -> Span? { key.traits.get(column)?.extent }
+
+spec fn span_at(key: Key, row: Int, column: Int) -> Span? {
+  if not (0 <= row < key.species.size and 0 <= column < key.traits.size) { return none }
+  key.species[row].cells[column].span()
+}
+
+spec fn accepts_range(key: Key, row: Int, column: Int, answer: Span) -> Bool {
+  if span_at(key, row, column) is some(span) { share_a_number(span, answer) } else { true }
+}
+
+spec fn accepts_number(key: Key, row: Int, column: Int, number: Int) -> Bool {
+  if span_at(key, row, column) is some(span) { span.has(number) } else { true }
 }
 
 spec fn is_listed(cell: [Size], choice: Int) -> Bool {
@@ -63,9 +87,24 @@ spec fn average_left(key: Key, rows: [Size], column: Int, specimen: Int) -> Int 
   }
 }
 
+// The same for a measured trait, if the specimen gives each hundredth in `given` equally often.
+spec fn average_left_within(key: Key, rows: [Size], column: Int, given: Span) -> Int {
+  numbers = range_list(given.low, given.high + 1)
+  mean(
+    numbers.sum(number => rows.count(row => accepts_number(key, row, column, number))),
+    numbers.size,
+  )
+}
+
 // The expected number left, times the number of species, since each is as likely to be the
 // specimen.
 spec fn total_left(key: Key, rows: [Size], column: Int) -> Int {
+  if extent_at(key, column) is some(extent) {
+    return rows.sum(
+      specimen => average_left_within(key, rows, column, span_at(key, specimen, column) else extent)
+    )
+  }
+
   rows.sum(specimen => average_left(key, rows, column, specimen))
 }
 
@@ -167,6 +206,12 @@ fn separates(key: Key, rows: [Size], column: Size) -> Bool {
   // If an answer separates any two of the species, it separates one of them from the first.
   if rows.is_empty() { return false }
   first = key.species[rows[0]].cells[column]
+  if key.traits[column].extent is not none {
+    // An answer may lie outside all that the table records, and a blank agrees with it even then.
+    accepted = first.span() else any_number
+    return rows.any(row => (key.species[row].cells[column].span() else any_number) != accepted)
+  }
+
   for row in rows {
     cell = key.species[row].cells[column]
     if cell == first { continue }
@@ -189,6 +234,27 @@ pub fn expected_left(key: Key, rows: [Size], column: Size) -> F64 {
 // species that has several values gives each as often as the others, and a blank has them all.
 fn score(key: Key, rows: [Size], column: Size) -> i128 {
   require column < key.traits.size, rows.all(row => row < key.species.size)
+  claim result == total_left(key, rows, column)
+
+  if key.traits[column].extent is some(extent) {
+    score_measurements(key, rows, column, extent)
+  } else {
+    score_choices(key, rows, column)
+  }
+}
+
+// No specimen gives a number outside the extent, so a blank can be taken to record just that.
+fn score_measurements(key: Key, rows: [Size], column: Size, extent: Span) -> i128 {
+  spans = rows.map(row => key.species[row].cells[column].span() else extent)
+  left = coverage.totals(spans, extent)
+  var total: i128 = 0
+  for at, span in spans { total += average(left[at], span.size()) }
+  total
+}
+
+fn score_choices(key: Key, rows: [Size], column: Size) -> i128 {
+  require column < key.traits.size, rows.all(row => row < key.species.size)
+  require key.traits[column].extent is none
   claim result == total_left(key, rows, column)
 
   var listing = List.filled(key.traits[column].choices.size, 0), blanks = 0

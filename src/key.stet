@@ -17,6 +17,10 @@ pub fn Cell.choices(self) -> [Size] {
   if self is :listed(choices) { choices } else { [] }
 }
 
+pub fn Cell.span(self) -> Span? {
+  if self is :measured(span, _) { span } else { none }
+}
+
 // `cells` has one cell for each trait.
 pub data Species { name: Text, notes: Text = "", cells: List<Cell> }
 

@@ -1,7 +1,7 @@
 import random
 import ./key_file
 import ./model { Said, Sheet }
-import ./samples { key_of }
+import ./samples { key_of, measured }
 
 test "the traits that tell two species apart come first" {
   key = key_of(["a - ab a -", "a b bc bc -"])
@@ -21,11 +21,14 @@ test "species that remain come before closer ones that don't" {
 
 test "every other species is a lookalike once, in a plain model's order" (seed: u64) {
   var rng = random.new(seed)
-  sheet = Sheet.random(edit rng)
+  sheet = Sheet.random_with_measurements(edit rng)
   var inquiry = Inquiry.new(key_file.parse(sheet.csv())), said = List<Said>()
   for column in 0..sheet.traits.size {
     first = sheet.choices(column).first()
-    if first is not none { inquiry.reply(column, :chose(0)) }
+    if first is some(value) {
+      inquiry.reply(column, if sheet.is_measured(column) { measured(value) } else { :chose(0) })
+    }
+
     said.push(if first is some(value) { :value(value) } else { :nothing })
   }
 

@@ -6,6 +6,11 @@ pub type Hundredths = Int where 0 <= it <= 999_999
 // A range, with both of its ends. For a single number, they're equal.
 pub data Span { low: Hundredths, high: Hundredths } where low <= high
 
+pub const any_number = Span { low: 0, high: 999_999 }
+
+// Returns how many hundredths it has.
+pub fn Span.size(self) -> Size { @high - @low + 1 }
+
 pub spec fn Span.has(self, number: Int) -> Bool { @low <= number <= @high }
 
 pub spec fn share_a_number(a: Span, b: Span) -> Bool {

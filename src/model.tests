@@ -30,11 +30,50 @@ fn random_cell(edit rng: random.Rng, width: Int) -> List<Text> {
   values
 }
 
+// Puts up to two measured traits among the others.
+pub fn Sheet.random_with_measurements(edit rng: random.Rng, max_species: Size = 8) -> Sheet {
+  var sheet = Sheet.random(edit rng, max_species)
+  for _ in 0..rng.below(3) {
+    column = rng.below(sheet.traits.size + 1)
+    sheet.traits.insert(column, "T{sheet.traits.size} [mm]")
+
+    // With few cells to draw on, species are often alike.
+    cells = List.filled_by(1 + rng.below(8), _ => random_measured_cell(edit rng))
+    for edit row in sheet.cells { row.insert(column, cells[rng.below(cells.size)]) }
+  }
+
+  sheet
+}
+
+// The numbers are the 16 from 0.95 to 1.10, so that scores are exact.
+fn random_measured_cell(edit rng: random.Rng) -> List<Text> {
+  if rng.below(5) == 0 { return [] }
+  [a, b, c, d] = List.filled_by(4, _ => (F64(95 + rng.below(16)) / 100.0).to_fixed(2)).sorted()
+    else panic("there are four")
+  forms: List<Text> = [b, "{b}-{c}", "{a} – {d}", "({a}-){b}-{c}(-{d})", "{b}(-{c})", "{b}-{c}?"]
+  [forms[rng.below(forms.size)].replace(".", [".", ","][rng.below(2)])]
+}
+
+pub fn Sheet.is_measured(self, column: Size) -> Bool { @traits[column].ends_with("[mm]") }
+
+// Returns each hundredth from the least number in the text to the greatest.
+fn hundredths_in(text: Str) -> List<Int> {
+  plain = text.replace(",", ".").replace("–", "-")
+  written = plain.split_in(ascii_set("()- "))
+    .filter_map(word => ((try word.to_float()) * 100.0).round().to_int())
+    .sorted()
+  List.filled_by(written[written.size - 1] - written[0] + 1, at => written[0] + at)
+}
+
 pub fn Sheet.csv(self) -> Text {
   var text = "Species,{@traits.join(",")}\nExplanation"
   for name in @traits { text.add(",About {name}.") }
   for row, name in @species {
-    text.add("\n{name},{@cells[row].map(cell => cell.join("|")).join(",")}")
+    text.add("\n{name}")
+    for values in @cells[row] {
+      cell = values.join("|")
+      text.add(if cell.contains(",") { ",\"{cell}\"" } else { ",{cell}" })
+    }
   }
 
   text
@@ -56,7 +95,23 @@ fn Sheet.is_blank(self, row: Size, column: Size) -> Bool {
 }
 
 fn Sheet.agrees(self, row: Size, column: Size, value: Str) -> Bool {
-  @is_blank(row, column) or @cells[row][column].has(value)
+  if @is_blank(row, column) { return true }
+  if not @is_measured(column) { return @cells[row][column].has(value) }
+  given = hundredths_in(value)
+  hundredths_in(@cells[row][column][0]).any(number => given.has(number))
+}
+
+// Returns the hundredths in each of these species' cells. A blank has none.
+fn Sheet.numbers(self, rows: [Size], column: Size) -> List<List<Int>> {
+  rows.map(row => if @is_blank(row, column) {
+    List<Int>()
+  } else {
+    hundredths_in(@cells[row][column][0])
+  })
+}
+
+fn left_by(cells: [List<Int>], number: Int) -> Int {
+  cells.count(cell => cell.is_empty() or cell.has(number))
 }
 
 // Returns the traits in which this species disagrees with what was said.
@@ -85,6 +140,7 @@ pub fn Sheet.near_miss_entry(self, said: [Said], row: Size) -> Text {
 pub fn Sheet.expected_left(self, rows: [Size], column: Size) -> F64 {
   choices = @choices(column)
   if choices.is_empty() { return F64(rows.size) }
+  if @is_measured(column) { return @expected_left_by_measuring(rows, column) }
 
   var total = 0.0
   for specimen in rows {
@@ -97,14 +153,36 @@ pub fn Sheet.expected_left(self, rows: [Size], column: Size) -> F64 {
   total / F64(rows.size)
 }
 
-// Returns the first of the open questions that leave the fewest, unless they all leave every one.
+fn Sheet.expected_left_by_measuring(self, rows: [Size], column: Size) -> F64 {
+  cells = @numbers(rows, column)
+  var total = 0.0
+  for cell in cells {
+    given = if cell.is_empty() { hundredths_in(@choices(column).join(" ")) } else { cell }
+    total += F64(given.sum(number => left_by(cells, number))) / F64(given.size)
+  }
+
+  total / F64(rows.size)
+}
+
+// If a range separates two species, so does one of its numbers. Those that the table doesn't reach
+// are all alike, so the least and the greatest that can be typed stand for them.
+fn Sheet.separates(self, rows: [Size], column: Size) -> Bool {
+  if not @is_measured(column) { return @expected_left(rows, column) < F64(rows.size) - 1e-9 }
+  cells = @numbers(rows, column)
+  (cells.flat_map(cell => copy cell) + [0, 999_999]).any(
+    number => 0 < left_by(cells, number) < rows.size
+  )
+}
+
+// Of the open questions that separate these species, returns the first that leaves the fewest.
 pub fn Sheet.best_question(self, said: [Said], rows: [Size]) -> Size? {
   if rows.is_empty() { return none }
 
-  var best: Size? = none, fewest = F64(rows.size)
+  var best: Size? = none, fewest = F64.infinity()
   for column in 0..said.size {
+    if said[column] is not :nothing { continue }
     left = @expected_left(rows, column)
-    if said[column] is :nothing and left < fewest - 1e-9 { (best, fewest) = (column, left) }
+    if left < fewest - 1e-9 and @separates(rows, column) { (best, fewest) = (column, left) }
   }
 
   best
@@ -120,9 +198,15 @@ pub fn Sheet.lookalikes(self, said: [Said], row: Size) -> List<Size> {
     .sorted_by(other => (min(@misses(said, other).size, 2), @traits_apart(row, other)))
 }
 
-// Counts the traits in which no answer would fit both species.
+// Counts the traits in which no one value or number would fit both species.
 fn Sheet.traits_apart(self, one: Size, other: Size) -> Int {
   up_to(@traits.size).count(column => {
+    if @is_measured(column) {
+      cells = @numbers([one, other], column)
+      return cells.all(cell => not cell.is_empty())
+        and cells[0].all(number => not cells[1].has(number))
+    }
+
     choices = @choices(column)
     choices.size > 0
       and not choices.any(value => @agrees(one, column, value) and @agrees(other, column, value))

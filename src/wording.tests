@@ -2,7 +2,7 @@ import random
 import extra/tui
 import ./key_file
 import ./model { Said, Sheet }
-import ./samples { key_of, replies_of }
+import ./samples { key_of, measured, replies_of, spores }
 
 fn inquiry_of(rows: [Str], letters: Str) -> Inquiry {
   var inquiry = Inquiry.new(key_of(rows))
@@ -73,7 +73,10 @@ fn reply_at_random(edit rng: random.Rng, sheet: Sheet) -> (Inquiry, List<Said>) 
     match rng.below(6) {
       0 | 1 if not choices.is_empty() => {
         choice = rng.below(choices.size)
-        inquiry.reply(column, :chose(choice))
+        inquiry.reply(
+          column,
+          if sheet.is_measured(column) { measured(choices[choice]) } else { :chose(choice) },
+        )
         said.push(:value(choices[choice]))
       }
       2 => {
@@ -89,7 +92,7 @@ fn reply_at_random(edit rng: random.Rng, sheet: Sheet) -> (Inquiry, List<Said>) 
 
 test "after any replies, the summary says what a plain model would" (seed: u64) {
   var rng = random.new(seed)
-  sheet = Sheet.random(edit rng)
+  sheet = Sheet.random_with_measurements(edit rng)
   (inquiry, said) = reply_at_random(edit rng, sheet)
   text = summary(inquiry)
   found = sheet.rows_missing(said, 0)
@@ -114,5 +117,35 @@ test "after any replies, the summary says what a plain model would" (seed: u64) 
 
     expect text.contains("Nothing left can separate")
       == (found.size > 1 or (suggested is none and sheet.remaining(said).size > 1))
+  }
+}
+
+fn opened(table_text: Str) -> Inquiry { Inquiry.new(key_file.parse(table_text)) }
+
+test "a measured trait competes with the others" {
+  expect summary(opened(spores))
+    == "Suggested: Spore length [µm]. It should leave about 2.5 of 5 matches."
+
+  var inquiry = opened("""
+    Species,Spore length [µm],Form
+    Explanation,Ripe.,Its shape.
+    A,10-20,leafy
+    B,11-21,leafy
+    C,12-22,crusty
+    """)
+  expect summary(inquiry) == "Suggested: Form. It should leave about 1.7 of 3 matches."
+  inquiry.reply(1, :chose(0))
+  expect summary(inquiry) == "Suggested: Spore length [µm]. It should leave about 1.9 of 2 matches."
+}
+
+test "a measured trait separates species if any answer that can be typed does" {
+  top = "Species,Size [mm]\nExplanation,Across."
+  for (a, b) in [("10-15", ""), ("0-9999.98", ""), ("0.01-9999.99", "0-9999.99")] {
+    expect summary(opened("{top}\nA,{a}\nB,{b}"))
+      == "Suggested: Size [mm]. It should leave about 2.0 of 2 matches."
+  }
+
+  for (a, b) in [("", "?"), ("0-9999.99", ""), ("8-18.0", "(8-)10-15(-18)")] {
+    expect summary(opened("{top}\nA,{a}\nB,{b}")) == "Nothing left can separate these 2 matches."
   }
 }
