@@ -3,6 +3,8 @@ import ./field { Reply }
 import ./inquiry { Inquiry, is_one_step, undone }
 import ./key { Key, Trait }
 import ./lookalikes
+import ./measure
+import ./typing { Typing }
 import ./wording
 
 // The keys 1 to 9 answer, so a trait's choices are offered up to nine at a time.
@@ -26,6 +28,7 @@ pub type App {
   pub readonly summary: Text = "",
   pub readonly column: Size = 0,        // the question that's being asked
   pub readonly first_choice: Size = 0,  // the choice that the key 1 stands for
+  pub readonly typing: Typing? = none,  // a measurement that isn't entered yet
   pub species_cursor: Size = 0,         // a position in the field's rows
   pub is_on_species: Bool = false,      // whether that list has the arrows
 }
@@ -50,6 +53,9 @@ spec fn App.has_moved_on_from(self, earlier: Size) -> Bool {
 
 // Opening, turning or closing a page changes nothing but which page is shown.
 spec fn App.is_in_place(self, before: App) -> Bool { self == App { ..before, screen: @screen } }
+
+// Typing changes nothing but what's typed.
+spec fn App.has_only_typed(self, before: App) -> Bool { self == App { ..before, typing: @typing } }
 
 pub fn App.new(take key: Key, take source: Source) -> App {
   require not key.traits.is_empty()
@@ -115,6 +121,49 @@ pub fn App.answer(edit self, offered: Size) {
   claim @has_moved_on_from(old @column) and is_one_step(old @inquiry, @inquiry)
 
   @reply(:chose(@first_choice + offered))
+}
+
+pub fn App.type_character(edit self, c: Char) {
+  require @question().extent is not none
+  claim @has_only_typed(old self)
+
+  var typed = @typing else Typing {}
+  typed.add(c)
+  @typing = typed
+}
+
+pub fn App.erase_character(edit self) {
+  claim @has_only_typed(old self)
+
+  if edit @typing is some(typed) { typed.erase() }
+}
+
+pub fn App.drop_typing(edit self) {
+  claim @has_only_typed(old self) and @typing is none
+
+  @typing = none
+}
+
+// Returns the measurement that's typed, or none if it isn't one.
+fn App.typed_measurement(self) -> measure.Span? { measure.parse((try @typing).text) }
+
+pub fn App.enter_typing(edit self) {
+  // A measurement is recorded for the question that was asked. Anything else stays to be corrected.
+  claim if (old self).typed_measurement() is some(answer) {
+    is_only_change(old @inquiry, @inquiry, old @column, :measured(answer))
+      and @has_moved_on_from(old @column)
+      and is_one_step(old @inquiry, @inquiry)
+      and @typing is none
+  } else {
+    @has_only_typed(old self) and @typing?.text == (old @typing)?.text
+  }
+
+  if @typed_measurement() is some(answer) {
+    @typing = none
+    @reply(:measured(answer))
+  } else if edit @typing is some(typed) {
+    typed.is_refused = true
+  }
 }
 
 pub fn App.skip(edit self) {

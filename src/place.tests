@@ -124,3 +124,50 @@ test "a spell of being too small leaves the arrows with their list" (seed: u64) 
     expect (run.session.focused_name(), run.app.column, run.app.species_cursor) == before
   }
 }
+
+// Both lists scroll, and every trait is measured.
+fn measured_app() -> App {
+  var text = "Species{List.filled_by(30, column => ",T{column} [mm]").join("")}"
+  text.add("\nExplanation{",Measure.".repeat(30)}")
+  for row in 0..30 { text.add("\nS{row}{",1-1.{row}".repeat(30)}") }
+  app_for(text)
+}
+
+// A click, a drag or a turn of the wheel. Some are on the lists' scroll bars.
+fn random_mouse(edit rng: random.Rng) -> Text {
+  place = "{[33, 32, 79, 1 + rng.below(80), 1 + rng.below(80)][rng.below(5)]};{1 + rng.below(24)}"
+  "\x1b[<{[0, 0, 2, 32, 64, 65][rng.below(6)]};{place}{["M", "M", "m"][rng.below(3)]}"
+}
+
+test "while a measurement is typed, no other key or click does anything" (seed: u64) {
+  set_time_limit(120s)
+  var rng = random.new(seed)
+  app = measured_app()
+  var plain = Run(app, (80, 24)), typist = Run(app, (80, 24))
+  others = "s u x r n c e m ? \t {shift_tab} {up} {down} {page_down} \x1b[3~ \x1b[F \x1b[1;5B \x0e"
+  for _ in 0..6 {
+    move = random_move(edit rng)
+    keys = if move.to_int() is none { move } else { "{move}\r" }
+    screen = plain.press(keys)
+    expect typist.press(keys) == screen
+
+    typing = typist.press("1.5")
+    for _ in 0..4 {
+      expect typist.press(random_mouse(edit rng)) == typing
+      expect typist.press(rng.choice(others.split(' ').list()) else panic("no keys")) == typing
+    }
+
+    expect typist.press("\x1b") == screen and typist.app == plain.app
+  }
+}
+
+test "the arrows return to their list after typing, even if the terminal was too small meanwhile" {
+  (keys, name) = each(("", "traits"), ("\t", "species"))
+  var run = Run(measured_app(), (80, 24))
+  _ = run.press("{keys}1")
+  run.session.resize(each((80, 24), (40, 8)))
+  _ = run.press("\t")
+  run.session.resize((80, 24))
+  _ = run.press("")
+  expect run.press(each("\r", "\x1b")).2 == name
+}

@@ -8,6 +8,8 @@ import ./help_view
 import ./inquiry { Inquiry }
 import ./look
 import ./room { Room, Rows }
+import ./typing { Typing }
+import ./typing_view
 import ./wording
 
 // A digit, a space and a character of double width.
@@ -35,6 +37,22 @@ pub fn show(edit app: App) {
   // No screen of the practice set is drawn without its label.
   claim if (old app).source is :practice { practice_label called }
 
+  if app.typing is none { screen(edit app) } else { locked(() => screen(edit app)) }
+}
+
+// Shows the screen, but keeps all clicks from it, and all keys that it doesn't intercept. Only a
+// dialog can do that. This one has no size, and as it dims what's behind it, the screen goes in
+// front.
+fn locked(content: fn()) {
+  ui.dialog("lock", "", width: :fixed(0), height: :fixed(0), () => quit_on_q())
+  ui.overlay(:top_left, width: :fill, height: :fill, content)
+}
+
+fn quit_on_q() {
+  if ui.is_pressed(:char('q')) { ui.quit() }
+}
+
+fn screen(edit app: App) {
   title(app.source)
   ui.with_size((columns, rows) => {
     fitted = Layout.of(app, columns, rows)
@@ -47,7 +65,7 @@ pub fn show(edit app: App) {
     }
   })
 
-  if ui.is_pressed(:char('q')) { ui.quit() }
+  quit_on_q()
 }
 
 fn title(source: Source) {
@@ -71,7 +89,7 @@ fn Layout.of(app: App, columns: Size, rows: Size) -> Layout? {
   if inner < min_choice_columns { return none }
 
   choices = choice_rows(app, inner)
-  footer = look.key_rows(shortcuts, outer)
+  footer = look.key_rows(if app.typing is none { shortcuts } else { typing_view.shortcuts }, outer)
   wanted = Rows {
     summary: text_rows(app.summary, outer),
     explanation: text_rows(app.question().explanation, inner),
@@ -94,12 +112,13 @@ fn too_small() {
 // A list that isn't drawn forgets how far it was scrolled, so these are always drawn, with no
 // height while something else is shown. `rows` is the room inside each when they're shown.
 fn lists(edit app: App, rows: Size, is_shown: Bool) {
-  // Hidden lists give up the focus, so it's handed back when they reappear.
+  // Hidden lists give up the focus, so it's handed back when they reappear. Locked ones lack it
+  // too.
   if ui.has_changed("lists shown", "{is_shown}") {
     if is_shown {
       ui.focus(if app.is_on_species { "species" } else { "traits" })
     }
-  } else if is_shown {
+  } else if is_shown and app.typing is none {
     app.is_on_species = ui.has_focus("species")
   }
 
@@ -222,6 +241,7 @@ fn question(edit app: App, layout: Layout) {
     },
   )
 
+  if app.question().extent is not none { typing_view.take_keys(edit app) }
   if has_more_choices(app) and ui.is_pressed(:char('m')) { app.offer_more_choices() }
   for offered in 0..app.offered_choices().size {
     if ui.is_pressed(:char(Char(u8('1' + offered)))) { return app.answer(offered) }
@@ -231,6 +251,10 @@ fn question(edit app: App, layout: Layout) {
 fn has_more_choices(app: App) -> Bool { app.question().choices.size > app.offered_choices().size }
 
 fn choice_rows(app: App, columns: Size) -> List<List<Run>> {
+  if app.question().extent is not none {
+    return typing_view.rows(app.typing else Typing {}, columns)
+  }
+
   offered = app.offered_choices().map(value => wording.offer(value))
   if offered.is_empty() {
     note = Run { text: "The table records nothing for this trait.", style: look.dim }

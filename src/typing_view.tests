@@ -1,0 +1,128 @@
+import ./samples { measured, spores }
+import ./screens { app_for, down, frame_after, offered, panes, render, screen_after, typed, up }
+
+const backspace = "\x7f"
+const escape = "\x1b"
+const refusal = "That isn't a number or a range."
+const heading = "── if one answer is wrong ──"
+
+fn after(keys: Str) -> Text { screen_after(app_for(spores), keys) }
+
+// Returns what the screen shows as typed.
+fn typing_on(screen: Str) -> Text? { (try screen.cut_text(">\u{a0}").1).cut(' ').0 }
+
+test "a measured question shows what's typed, and nothing follows from it until Enter" {
+  var app = app_for(spores), session = ui.Session.new((80, 16))
+  expect typed(edit session, edit app, "14").replace("\u{a0}", " ") == """
+     Lichen key: mine.csv
+    ╭ Traits ───────────────────────╮╭ Species: 5 matches, 0 near misses ──────────╮
+    │  Form                         ││ Alpha                                       │
+    │* Spore length [µm]  suggested ││ Beta                                        │
+    │  Lobe width [mm]              ││ Gamma                                       │
+    │                               ││ Delta                                       │
+    │                               ││ Epsilon                                     │
+    │                               ││                                             │
+    ╰───────────────────────────────╯╰─────────────────────────────────────────────╯
+     Suggested: Spore length [µm]. It should leave about 2.5 of 5 matches.
+    ╭ Spore length [µm] ───────────────────────────────────────────────────────────╮
+    │ Measure a ripe spore.                                                        │
+    │ Type a number or a range, then Enter.                                        │
+    │ > 14                                                                         │
+    ╰──────────────────────────────────────────────────────────────────────────────╯
+     Enter answer  Backspace erase  Esc cancel  q quit
+    """
+}
+
+test "Enter records one answer, which can be replaced and undone" {
+  var app = app_for(spores), session = ui.Session.new((80, 24))
+  first = typed(edit session, edit app, "14\r")
+  expect panes(first).1
+    == "Alpha Beta Gamma Epsilon {heading} Delta Spore length [µm]: 30 (you said 14)"
+  expect first.contains("╭ Form ─")
+  expect typed(edit session, edit app, "1")
+    .contains("Suggested: Lobe width [mm]. It should leave about 1.7 of 3 matches.")
+
+  lobes = typed(edit session, edit app, "1,10\r")
+  expect lobes.contains("╭ Lobe width [mm]: 1.1 ─") and typing_on(lobes) == ""
+  expect lobes.contains("Nothing left can separate these 3 matches.")
+  expect panes(typed(edit session, edit app, "1.11\r")).1
+    .starts_with("Beta {heading} Alpha Lobe width [mm]: 0.5-1.1 (you said 1.11)")
+  expect typed(edit session, edit app, "u") == lobes
+}
+
+test "a range agrees with each cell that it touches, and rare extremes count in full" {
+  expect panes(after("19-30\r")).1
+    == "Gamma Delta Epsilon {heading} Alpha Spore length [µm]: 10-15 (you said 19-30) "
+      + "Beta Spore length [µm]: 12–18 (you said 19-30)"
+  expect panes(after("19-30\ru22\r")).1.starts_with("Gamma Epsilon {heading}")
+
+  beyond = panes(after("19-30\ru22\ru22.01\r")).1
+  expect beyond.starts_with("Epsilon {heading}")
+  expect beyond.contains("Gamma Spore length [µm]: (14-)16-20(-22) (you said 22.01)")
+}
+
+test "a measurement that's far off doesn't lose the right lichen" {
+  expect panes(after("140\r1.5\r")).1
+    == "{heading} Alpha Spore length [µm]: 10-15 (you said 140) "
+      + "Gamma Spore length [µm]: (14-)16-20(-22) (you said 140) "
+      + "Epsilon Form: crusty (you said leafy)"
+}
+
+test "what Enter refuses stays to be corrected, and so does the earlier answer" {
+  var app = app_for(spores), session = ui.Session.new((80, 24))
+  answered = typed(edit session, edit app, "14\r{down}")
+  refused = typed(edit session, edit app, "15-10\r")
+  expect refused.contains(refusal) and typing_on(refused) == "15-10"
+  expect refused.contains("╭ Spore length [µm]: 14 ─")
+  for keys in ["s", "u", "r", "c", "\t", up] {
+    expect typed(edit session, edit app, keys) == refused
+  }
+
+  erased = typed(edit session, edit app, backspace.repeat(7))
+  expect typing_on(erased) == "" and not erased.contains(refusal)
+  expect typed(edit session, edit app, escape) == answered
+
+  _ = typed(edit session, edit app, "3")
+  session.resize((40, 8))
+  expect typed(edit session, edit app, each("9", "\r", backspace, escape)).contains("too small")
+  session.resize((80, 24))
+  expect panes(typed(edit session, edit app, "0\r")).1.starts_with("Delta Epsilon {heading}")
+  expect app.inquiry.replies[1] == measured("30")
+}
+
+test "a hyphen only adds to the typing, which stops at 20 characters" {
+  expect after("-") == after("") and typing_on(after("-,5-a 6.")) == ",5-6."
+  expect typing_on(after("{"1".repeat(20)}2")) == "1".repeat(20)
+}
+
+test "Enter compares and Backspace undoes only until typing starts" {
+  expect after("\r").contains("Lookalike 1 of 4") and after("1{backspace}\r").contains(refusal)
+  expect after("14\r{down}{backspace}") == after("")
+}
+
+test "q and Ctrl-C quit while a measurement is typed" {
+  var app = app_for(spores), session = ui.Session.new((80, 24))
+  _ = typed(edit session, edit app, "1")
+  session.resize(each((80, 24), (40, 8)))
+  _ = typed(edit session, edit app, each("q", "\x03"))
+  expect session.has_quit()
+}
+
+test "a measured trait that's blank throughout can't be answered" {
+  app = app_for("Species,Spores [µm]\nExplanation,Tiny.\nA,\nB,9?")
+  expect screen_after(app, "").contains("The table records nothing for this trait.")
+  expect screen_after(app, "1.") == screen_after(app, "")
+}
+
+test "with its unit in parentheses, a trait offers choices" {
+  app = app_for(spores.replace("[µm]", "(µm)"))
+  expect offered(screen_after(app, "")) == "1 10-15 2 12–18 3 (14-)16-20(-22) 4 30"
+}
+
+test "while a measurement is typed, the matches still stand out from the near misses" {
+  var app = app_for(spores)
+  runs = frame_after(edit app, "14\r{down}1").runs().flat_map(row => copy row)
+  for (word, is_dim) in [("Alpha", false), ("Delta", true), (">\u{a0}1", false)] {
+    expect runs.first_where(run => run.text.contains(word))?.style.dim == is_dim
+  }
+}
