@@ -65,6 +65,20 @@ fn hundredths_in(text: Str) -> List<Int> {
   List.filled_by(written[written.size - 1] - written[0] + 1, at => written[0] + at)
 }
 
+// Returns what was typed in its shortest form, or none if it isn't a number or a range.
+pub fn shortest_form(typed: Str) -> Text? {
+  var ends = List<F64>()
+  plain = typed.replace(",", ".")
+  for word in plain.split('-') {
+    if word.ends_with(".") or (word.cut('.').1?.size else 0) > 2 { return none }
+    ends.push(try word.to_float())
+  }
+
+  if ends.size > 2 or ends.any(end => end >= 10_000.0 or end < ends[0]) { return none }
+  ends.dedup()
+  ends.map(end => "{end}").join("-")
+}
+
 pub fn Sheet.csv(self) -> Text {
   var text = "Species,{@traits.join(",")}\nExplanation"
   for name in @traits { text.add(",About {name}.") }

@@ -3,6 +3,7 @@ import random
 import extra/term_ui as ui
 import ./app { App }
 import ./look
+import ./samples { spores }
 import ./screens {
   app_for, down, offered, panes, practice_app, render, screen_after, squeezed, typed, up,
 }
@@ -218,4 +219,41 @@ test "while the terminal is too small, nothing works but quitting" (picks: [u8; 
   session.resize((40, 12))
   _ = typed(edit session, edit app, each("q", "\x03"))
   expect session.has_quit()
+}
+
+test "at any size, typing works just when it can be seen, and never uses up the room" (seed: u64) {
+  set_time_limit(120s)
+  var rng = random.new(seed), app = app_for(spores)
+  size = [
+    (80, 24),
+    (rng.below(100), 8 + rng.below(12)),
+    (rng.below(24), 14 + rng.below(50)),
+  ][rng.below(3)]
+  text = "1{List.filled_by(rng.below(20), _ => ["7", ".", ",", "-"][rng.below(4)]).join("")}"
+  has_room = screen_at(size, edit app).contains("╭")
+  expect has_room or size != (80, 24)
+
+  screen = squeezed(screen_at(size, edit app, text))
+  expect app.typing?.text == if has_room { text } else { none }
+  expect screen.contains(squeezed("Type a number or a range, then Enter. > {text}")) == has_room
+
+  entered = squeezed(screen_at(size, edit app, "\r"))
+  expect entered.contains(squeezed("> {text} That isn't a number or a range."))
+    == (app.typing is not none)
+}
+
+test "a measured question needs rows for its prompt, the longest typing and its refusal" {
+  set_time_limit(120s)
+  (columns, needed) = each((80, 12), (40, 15), (20, 20), (12, 32))
+  for keys in [
+    "",
+    "1".repeat(20),
+    "{"1".repeat(20)}\r",
+    "1-.11111111-.1111111\r",
+    "1-.{"1".repeat(17)}\r",
+  ] {
+    var app = app_for(spores)
+    expect not is_too_small(screen_at((columns, needed), edit app, keys))
+    expect is_too_small(screen_at((columns, needed - 1), edit app))
+  }
 }

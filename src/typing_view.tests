@@ -126,3 +126,13 @@ test "while a measurement is typed, the matches still stand out from the near mi
     expect runs.first_where(run => run.text.contains(word))?.style.dim == is_dim
   }
 }
+
+test "the question takes the same rows whatever is typed" (
+  picks: [u8; 20],
+  width: u8,
+  is_refused: Bool,
+) {
+  text = picks.map(pick => ["1", "1", ".", ",", "-", ""][pick % 6]).join("")
+  columns = 4 + Int(width) % 60
+  expect rows(Typing { text, is_refused }, columns).size == rows(Typing {}, columns).size
+}

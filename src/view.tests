@@ -147,13 +147,16 @@ test "whatever is pressed, the practice set stays labeled and nothing panics" (c
 test "no keys, clicks or resizing cause a panic, on any table" (seed: u64) {
   set_time_limit(120s)
   var rng = random.new(seed)
-  var app = app_for(Sheet.random(edit rng, max_species: 30).csv())
+  var app = app_for(Sheet.random_with_measurements(edit rng, max_species: 30).csv())
   var session = ui.Session.new((80, 24))
   for _ in 0..40 {
     if rng.below(5) == 0 { session.resize((rng.below(100), rng.below(30))) }
     _ = render(edit session, edit app)
     events = session.active_events()
     session.send_event(events[rng.below(events.size)])
+
+    // The keys for typing aren't among those events.
+    session.send_keys(["", "", "", "1", "-", "\r", "\x7f", "\x1b"][rng.below(8)])
   }
 
   _ = render(edit session, edit app)

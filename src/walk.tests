@@ -2,7 +2,7 @@
 import random
 import extra/term_ui as ui
 import ./look
-import ./model { Said, Sheet }
+import ./model { Said, Sheet, shortest_form }
 import ./screens { app_for, closed_up, down, panes, render, up }
 import ./wording
 
@@ -13,12 +13,16 @@ const delete = "\x1b[3~"
 const keys: Text = "1 1 1 2 2 2 3 4 5 6 7 8 9 m m m s s u u {backspace} x {delete} r n "
   + "{up} {up} {down} {down} \t e1sue ?2xr?"
 
+const measuring_keys: Text = "1 1 1 2 0 1,0 .98 0.95-1.0 -1.10 5 - . \r \r \r \r \r \r \x1b \x1b "
+  + "{backspace} {backspace} s u x {delete} r n {up} {up} {down} {down} \t"
+
 // What the user believes that they've told the key, and which trait they're at.
 type Notebook {
   sheet: Sheet,
   said: List<Said>,
   column: Size = 0,
   is_on_species: Bool = false,
+  typed: Text? = none,
   earlier: List<(List<Said>, Size)> = [],
 }
 
@@ -34,9 +38,31 @@ fn Notebook.write(edit self, take given: Said) {
 
 fn Notebook.move_on(edit self) { @column = @sheet.suggestion(@said) else @column }
 
+fn Notebook.can_measure(self) -> Bool {
+  @sheet.is_measured(@column) and not @sheet.choices(@column).is_empty()
+}
+
+fn Notebook.go_on_typing(edit self, typed: Str, pressed: Str) {
+  if pressed == "\r" and shortest_form(typed) is some(value) {
+    @typed = none
+    @write(:value(value))
+    @move_on()
+  } else if pressed == "\x1b" {
+    @typed = none
+  } else if pressed == backspace {
+    @typed = typed.first_bytes(max(typed.size - 1, 0))
+  } else if "0123456789.,-".bytes.has(pressed[0]) {
+    @typed = "{typed}{pressed.first_bytes(20 - typed.size)}"
+  }
+}
+
 // A digit means whatever the screen showed beside it.
 fn Notebook.press(edit self, pressed: Str, screen: Str) {
-  if shown_beside(screen, pressed) is some(value) and pressed.to_int() is not none {
+  if @typed is some(typed) {
+    @go_on_typing(typed, pressed)
+  } else if @can_measure() and pressed != "-" and "0123456789.,-".bytes.has(pressed[0]) {
+    @typed = pressed
+  } else if shown_beside(screen, pressed) is some(value) and pressed.to_int() is not none {
     @write(:value(value))
     @move_on()
   } else if pressed == "s" {
@@ -108,12 +134,23 @@ test "after any keys, the screen shows what was typed and what follows from it" 
   set_time_limit(120s)
   var rng = random.new(seed)
   sheet = Sheet.random(edit rng)
+  expect_walk_agrees(edit rng, sheet, keys)
+}
+
+test "the screen follows measurements too, and only once Enter accepts them" (seed: u64) {
+  set_time_limit(120s)
+  var rng = random.new(seed)
+  sheet = Sheet.random_with_measurements(edit rng)
+  expect_walk_agrees(edit rng, sheet, measuring_keys)
+}
+
+fn expect_walk_agrees(edit rng: random.Rng, sheet: Sheet, key_list: Str) {
   var notebook = Notebook { sheet, said: List.filled(sheet.traits.size, Said.nothing) }
   notebook.move_on()
 
   // Every species fits on this screen. src/reach.tests scrolls through them on a smaller one.
   var app = app_for(sheet.csv()), session = ui.Session.new((80, 48), look.theme)
-  typable = keys.split(' ').list()
+  typable = key_list.split(' ').list()
   for _ in 0..40 {
     screen = render(edit session, edit app).text()
     (left, right) = panes(screen)
@@ -128,8 +165,16 @@ test "after any keys, the screen shows what was typed and what follows from it" 
     is_open = notebook.said[notebook.column] is :nothing
     title = if is_open { name } else { "{name}: {notebook.status(notebook.column)}" }
     expect screen.contains("╭ {title} ─") and screen.contains("│ About {name}.")
+    expect shown_beside(screen, ">")
+      == if notebook.can_measure() { notebook.typed else "" } else { none }
 
+    // Enter would open a comparison, and a run of digits could answer several questions.
     pressed = typable[rng.below(typable.size)]
+    if notebook.typed is none {
+      if pressed is "\r" | "-1.10" { continue }
+      if not notebook.can_measure() and (pressed.has('.') or pressed.has(',')) { continue }
+    }
+
     notebook.press(pressed, screen)
     session.send_keys(pressed)
   }
