@@ -25,6 +25,10 @@ pub fn help(edit app: App) {
         + "disagrees with just one, and stays in the dim group in case that answer is wrong. A "
         + "trait that the table leaves blank never counts against a species."
     )
+    ui.text(
+      "For a measurement, type a number or a range in its [unit], such as 12-14.5, then Enter. A "
+        + "comma is a decimal mark. Backspace erases, and Esc cancels."
+    )
     ui.label("")
     for (pressed, meaning) in keys {
       ui.row(() => {
@@ -33,7 +37,6 @@ pub fn help(edit app: App) {
       })
     }
 
-    ui.label("")
     ui.text("To use your own table, give its CSV file's name when you start the program.")
   })
 }

@@ -5,6 +5,7 @@ const end = "\x1b[F"
 test "help fits an ordinary terminal, and closes without changing anything" {
   screen = screen_after(practice_app(), "?")
   expect screen.contains("Start with whatever") and screen.contains("To use your own table")
+  expect screen.contains("For a measurement, type a number or a range")
   expect screen_after(practice_app(), each("?1?", "?\r", "e1e")) == screen_after(practice_app(), "")
 }
 
