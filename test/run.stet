@@ -66,6 +66,29 @@ fn half_alike_table(cell: Str) -> Text {
   text
 }
 
+// 20,000 species and 100 traits, of which the first 20 are measured. S0 measures 0, and the others
+// have blanks or ranges from all over the rest of the scale.
+fn measured_table() -> Text {
+  var text = "Species", rng = random.new(2)
+  for column in 0..20 { text.add(",Size {column} [mm]") }
+  for column in 20..100 { text.add(",Trait {column}") }
+  text.add("\nExplanation{",Look closely.".repeat(100)}\nS0{",0".repeat(20)}{",a".repeat(80)}")
+  for row in 1..20_000 {
+    text.add("\nS{row}")
+    for _ in 0..20 {
+      ends = List.filled_by(2, _ => 1 + rng.below(999_999)).sorted()
+      range = ends.map(end => "{end / 100}.{(end % 100).zero_pad(2)}").join("-")
+      text.add(if rng.below(10) == 0 { "," } else { ",{range}" })
+    }
+
+    for _ in 20..100 {
+      text.add(if rng.below(20) == 0 { ",b" } else { ",a" })
+    }
+  }
+
+  text
+}
+
 fn main() {
   program = settings.program("PROGRAM") else panic("PROGRAM isn't set")
   play(program, [
@@ -79,6 +102,15 @@ fn main() {
   play("{program} large.csv", [
     ("", "20,000 matches"),
     ("1".repeat(30), "One match: S0. No other species remains."),
+    ("c", "Lookalike 1 of 19999"),
+  ])
+
+  // The first answers leave every species, so each has all the open traits scored again.
+  io.save("measured.csv", measured_table())
+  play("{program} measured.csv", [
+    ("", "20,000 matches"),
+    ("{"0-9999.99\r".repeat(10)}1-\r", "That isn't a number or a range."),
+    ("\x7f\x7f{"0\r".repeat(10)}", "One match: S0. No other species remains."),
     ("c", "Lookalike 1 of 19999"),
   ])
 
