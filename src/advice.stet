@@ -257,11 +257,12 @@ fn score_choices(key: Key, rows: [Size], column: Size) -> i128 {
   require key.traits[column].extent is none
   claim result == total_left(key, rows, column)
 
+  // The cells are far apart in memory, so they're looked up just once.
+  cells = rows.map(row => key.species[row].cells[column].choices())
   var listing = List.filled(key.traits[column].choices.size, 0), blanks = 0
-  for at, row in rows {
+  for at, cell in cells {
     invariant is_tally(key, rows[..at], column, listing, blanks)
 
-    cell = key.species[row].cells[column].choices()
     if cell.is_empty() { blanks += 1 }
     spec before = listing
     for done, choice in cell {
@@ -279,10 +280,9 @@ fn score_choices(key: Key, rows: [Size], column: Size) -> i128 {
   var total: i128 = i128(rows.size) * blanks * score_per_species
   if not listing.is_empty() { total += blanks * average(listing.sum(), listing.size) }
   spec from_blanks = total
-  for at, row in rows {
+  for at, cell in cells {
     invariant total == from_blanks + recorded_shares(key, rows[..at], column, listing)
 
-    cell = key.species[row].cells[column].choices()
     if not cell.is_empty() {
       prove cell.sum(choice => listing[choice]) == cell.sum(choice => listing.get(choice) else 0)
       total += average(cell.sum(choice => listing[choice]), cell.size)
