@@ -4,7 +4,7 @@ import ./field { Field, Reply, is_rising }
 import ./key { Key, allows }
 import ./measure { Span, any_number, share_a_number }
 
-part proofs/score
+part proofs/measured_score, proofs/score
 
 // Scores are whole numbers, so that equally good questions tie exactly. One species counts for this
 // much. Every number up to 16 divides it, and a cell with more values than that is rounded by less
@@ -36,14 +36,14 @@ pub spec fn can_separate(key: Key, rows: [Size], column: Int) -> Bool {
 
 spec fn cell_at(key: Key, row: Int, column: Int) -> [Size] {
   if not (0 <= row < key.species.size and 0 <= column < key.traits.size) { return [] }
-  key.species[row].cells[column].choices()
+  if key.species[row].cells[column] is :listed(choices) { choices } else { [] }
 }
 
 spec fn extent_at(key: Key, column: Int) -> Span? { key.traits.get(column)?.extent }
 
 spec fn span_at(key: Key, row: Int, column: Int) -> Span? {
   if not (0 <= row < key.species.size and 0 <= column < key.traits.size) { return none }
-  key.species[row].cells[column].span()
+  if key.species[row].cells[column] is :measured(span, _) { span } else { none }
 }
 
 spec fn accepts_range(key: Key, row: Int, column: Int, answer: Span) -> Bool {
@@ -87,7 +87,13 @@ spec fn average_left(key: Key, rows: [Size], column: Int, specimen: Int) -> Int 
   }
 }
 
-// The same for a measured trait, if the specimen gives each hundredth in `given` equally often.
+// The numbers that a specimen of this species may give.
+spec fn given_by(key: Key, row: Int, column: Int, extent: Span) -> Span {
+  span_at(key, row, column) else extent
+}
+
+// How many are left on average by a measurement, if the specimen gives each hundredth in `given`
+// equally often.
 spec fn average_left_within(key: Key, rows: [Size], column: Int, given: Span) -> Int {
   numbers = range_list(given.low, given.high + 1)
   mean(
@@ -101,7 +107,7 @@ spec fn average_left_within(key: Key, rows: [Size], column: Int, given: Span) ->
 spec fn total_left(key: Key, rows: [Size], column: Int) -> Int {
   if extent_at(key, column) is some(extent) {
     return rows.sum(
-      specimen => average_left_within(key, rows, column, span_at(key, specimen, column) else extent)
+      specimen => average_left_within(key, rows, column, given_by(key, specimen, column, extent))
     )
   }
 
@@ -205,13 +211,8 @@ fn separates(key: Key, rows: [Size], column: Size) -> Bool {
 
   // If an answer separates any two of the species, it separates one of them from the first.
   if rows.is_empty() { return false }
+  if key.traits[column].extent is not none { return measuring_separates(key, rows, column) }
   first = key.species[rows[0]].cells[column]
-  if key.traits[column].extent is not none {
-    // An answer may lie outside all that the table records, and a blank agrees with it even then.
-    accepted = first.span() else any_number
-    return rows.any(row => (key.species[row].cells[column].span() else any_number) != accepted)
-  }
-
   for row in rows {
     cell = key.species[row].cells[column]
     if cell == first { continue }
@@ -220,6 +221,24 @@ fn separates(key: Key, rows: [Size], column: Size) -> Bool {
     }
   }
 
+  false
+}
+
+fn measuring_separates(key: Key, rows: [Size], column: Size) -> Bool {
+  proved require extent_at(key, column) is not none, rows.size > 0
+  proved require every row in rows { row < key.species.size }
+  claim result == can_separate(key, rows, column)
+
+  // An answer may lie outside all that the table records, and a blank agrees with it even then.
+  first = key.species[rows[0]].cells[column].span() else any_number
+  for row in rows {
+    if (key.species[row].cells[column].span() else any_number) != first {
+      proof unequal_spans_separate(key, rows, column, rows[0], row)
+      return true
+    }
+  }
+
+  proof equal_spans_never_separate(key, rows, column, first)
   false
 }
 
@@ -239,26 +258,42 @@ fn score(key: Key, rows: [Size], column: Size) -> i128 {
   if key.traits[column].extent is some(extent) {
     score_measurements(key, rows, column, extent)
   } else {
-    score_choices(key, rows, column)
+    // The cells are far apart in memory, so they're looked up just once.
+    cells = rows.map(row => key.species[row].cells[column].choices())
+    score_choices(key, rows, column, cells)
   }
 }
 
 // No specimen gives a number outside the extent, so a blank can be taken to record just that.
 fn score_measurements(key: Key, rows: [Size], column: Size, extent: Span) -> i128 {
+  proved require extent_at(key, column) == extent, every row in rows { row < key.species.size }
+  claim result == total_left(key, rows, column)
+
   spans = rows.map(row => key.species[row].cells[column].span() else extent)
   left = coverage.totals(spans, extent)
   var total: i128 = 0
-  for at, span in spans { total += average(left[at], span.size()) }
+  for at, span in spans {
+    invariant total == rows[..at].sum(
+      specimen => average_left_within(key, rows, column, given_by(key, specimen, column, extent))
+    )
+
+    proof average_from_spans(key, rows, column, extent, spans, span)
+    total += average(left[at], span.size())
+  }
+
   total
 }
 
-fn score_choices(key: Key, rows: [Size], column: Size) -> i128 {
+fn score_choices(key: Key, rows: [Size], column: Size, cells: [[Size]]) -> i128 {
   require column < key.traits.size, rows.all(row => row < key.species.size)
-  require key.traits[column].extent is none
+  proved require key.traits[column].extent is none, cells.size == rows.size
+  proved require every at, cell in cells { cell == cell_at(key, rows[at], column) }
+  proved require every cell in cells {
+    every choice in cell { choice < key.traits[column].choices.size }
+  }
+
   claim result == total_left(key, rows, column)
 
-  // The cells are far apart in memory, so they're looked up just once.
-  cells = rows.map(row => key.species[row].cells[column].choices())
   var listing = List.filled(key.traits[column].choices.size, 0), blanks = 0
   for at, cell in cells {
     invariant is_tally(key, rows[..at], column, listing, blanks)

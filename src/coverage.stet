@@ -8,19 +8,54 @@ pub spec fn covering_all(spans: [Span], from: Int, to: Int) -> Int {
   range_list(from, to).sum(number => covering(spans, number))
 }
 
+// How many more spans have this number than the one before it.
+spec fn change_at(spans: [Span], number: Int) -> Int {
+  covering(spans, number) - covering(spans, number - 1)
+}
+
 // Returns, for each span, how many of the spans have each of its numbers, added up.
 pub fn totals(spans: [Span], extent: Span) -> List<Int> {
-  require spans.all(span => extent.covers(span))
+  proved require every span in spans { extent.covers(span) }
+  claim result.size == spans.size
+  claim every at, span in spans { result[at] == covering_all(spans, span.low, span.high + 1) }
+
+  prove every span in spans {
+    covering_all(spans, extent.low, span.high + 1)
+      == covering_all(spans, extent.low, span.low) + covering_all(spans, span.low, span.high + 1)
+  } by {
+    totals_join(spans, extent.low, span.low, span.high + 1)
+  }
 
   below = totals_below(spans, extent)
   spans.map(span => below[span.high + 1 - extent.low] - below[span.low - extent.low])
 }
 
+proof fn totals_join(spans: [Span], from: Int, middle: Int, to: Int) {
+  require from <= middle <= to
+  claim covering_all(spans, from, to)
+    == covering_all(spans, from, middle) + covering_all(spans, middle, to)
+
+  range_list_join(from, middle, to)
+}
+
 // Item `at` of the result is the total for the first `at` numbers of the extent.
 fn totals_below(spans: [Span], extent: Span) -> List<Int> {
+  proved require every span in spans { extent.covers(span) }
+  claim result.size == extent.size() + 1
+  claim every at, total in result { total == covering_all(spans, extent.low, extent.low + at) }
+
   // There may be a million numbers, so the totals take the place of the changes.
   var items = changes(spans, extent), count = 0, total = 0
   for at in 0..items.size {
+    invariant items.size == extent.size() + 1
+    invariant count == covering(spans, extent.low + at - 1)
+    invariant total == covering_all(spans, extent.low, extent.low + at)
+    invariant every done in 0..at {
+      items[done] == covering_all(spans, extent.low, extent.low + done)
+    }
+
+    invariant every later in at..items.size { items[later] == change_at(spans, extent.low + later) }
+
     count += items[at]
     items[at] = total
     total += count
@@ -29,10 +64,17 @@ fn totals_below(spans: [Span], extent: Span) -> List<Int> {
   items
 }
 
-// Returns how many more spans have each number than the one before, up to one past the extent.
+// Returns the change at each number of the extent, and at the one after it.
 fn changes(spans: [Span], extent: Span) -> List<Int> {
+  proved require every span in spans { extent.covers(span) }
+  claim result.size == extent.size() + 1
+  claim every at, change in result { change == change_at(spans, extent.low + at) }
+
   var found = List.filled(extent.size() + 1, 0)
-  for span in spans {
+  for done, span in spans {
+    invariant found.size == extent.size() + 1
+    invariant every at, change in found { change == change_at(spans[..done], extent.low + at) }
+
     found[span.low - extent.low] += 1
     found[span.high + 1 - extent.low] -= 1
   }

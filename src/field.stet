@@ -16,13 +16,17 @@ pub type Standing = matches | near_miss(Size) | ruled_out
 
 // The table records this trait for the species, and the answer isn't among the recorded values, or
 // shares no number with the recorded range.
+spec fn counts_against(cell: Cell, reply: Reply) -> Bool {
+  match (cell, reply) {
+    (:listed(choices), :chose(choice)) => not choices.has(choice)
+    (:measured(span, _), :measured(answer)) => not share_a_number(span, answer)
+    else => false
+  }
+}
+
 pub spec fn contradicts(species: Species, replies: [Reply], column: Int) -> Bool {
   0 <= column < min(replies.size, species.cells.size)
-    and match (species.cells[column], replies[column]) {
-      (:listed(choices), :chose(choice)) => not choices.has(choice)
-      (:measured(span, _), :measured(answer)) => not share_a_number(span, answer)
-      else => false
-    }
+    and counts_against(species.cells[column], replies[column])
 }
 
 pub spec fn fits_all(species: Species, replies: [Reply]) -> Bool {
@@ -61,6 +65,7 @@ pub fn standing(species: Species, replies: [Reply]) -> Standing {
     invariant if missed is some(first) { first < column }
 
     if not agrees(species.cells[column], reply) {
+      prove contradicts(species, replies, column)
       if missed is not none { return :ruled_out }
       missed = column
     }
@@ -70,6 +75,8 @@ pub fn standing(species: Species, replies: [Reply]) -> Standing {
 }
 
 fn agrees(cell: Cell, reply: Reply) -> Bool {
+  claim result == not counts_against(cell, reply)
+
   match reply {
     :open | :skipped => true
     :chose(choice) => allows(cell, choice)
@@ -150,6 +157,13 @@ pub proof fn touching_never_counts(species: Species, replies: [Reply], column: S
 
   claim standing(species, replies.with_item_at(column, :measured(answer)))
     == standing(species, replies.with_item_at(column, :open))
+
+  prove every other in 0..replies.size {
+    contradicts(species, replies.with_item_at(column, :measured(answer)), other)
+      == contradicts(species, replies.with_item_at(column, :open), other)
+  } by {
+    prove allows_measurement(species.cells[column], answer)
+  }
 }
 
 // `specimen` has the choice that a real lichen shows for each trait, or what it measures in

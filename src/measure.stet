@@ -20,6 +20,8 @@ pub spec fn share_a_number(a: Span, b: Span) -> Bool {
 pub fn Span.overlaps(self, other: Span) -> Bool {
   claim result == share_a_number(self, other)
 
+  spec first = max(@low, other.low)
+  prove if first <= min(@high, other.high) { @has(first) and other.has(first) }
   @low <= other.high and other.low <= @high
 }
 

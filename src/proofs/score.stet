@@ -1,4 +1,4 @@
-// Why `score`, which passes over the species twice, equals `total_left`, which compares every pair.
+// Why `score_choices`, which tallies the species, equals `total_left`, which compares every pair.
 //
 // An answer leaves the species that list it, and the blanks. So each specimen's average is its
 // share of the first kind, which comes from the tally, plus all of the second.
@@ -82,7 +82,7 @@ proof fn shares_split(key: Key, rows: [Size], column: Size, listing: [Int]) {
 }
 
 proof fn total_from_tally(key: Key, rows: [Size], column: Size, listing: [Int], blanks: Int) {
-  require is_tally(key, rows, column, listing, blanks)
+  require is_tally(key, rows, column, listing, blanks), extent_at(key, column) is none
   claim total_left(key, rows, column)
     == rows.size * blanks * score_per_species
       + blanks * share([], listing)
@@ -99,7 +99,7 @@ proof fn total_from_tally(key: Key, rows: [Size], column: Size, listing: [Int], 
 }
 
 proof fn average_is_at_most_all(key: Key, rows: [Size], column: Size, specimen: Size) {
-  require column < key.traits.size, rows.has(specimen)
+  require column < key.traits.size, extent_at(key, column) is none, rows.has(specimen)
   claim average_left(key, rows, column, specimen) <= mean(rows.size, 1)
   claim can_separate(key, rows, column)
     or average_left(key, rows, column, specimen) == mean(rows.size, 1)
@@ -142,6 +142,22 @@ proof fn only_separating_narrows(key: Key, rows: [Size], column: Size) {
 
   all = mean(rows.size, 1)
   least = if can_separate(key, rows, column) { 0 } else { all }
+  if extent_at(key, column) is some(extent) {
+    prove every row in rows {
+      least <= average_left_within(key, rows, column, given_by(key, row, column, extent)) <= all
+    } by {
+      measured_average_is_at_most_all(key, rows, column, extent, row)
+    }
+
+    sum_bounds(
+      rows,
+      row => average_left_within(key, rows, column, given_by(key, row, column, extent)),
+      least,
+      all,
+    )
+    return
+  }
+
   prove every row in rows { least <= average_left(key, rows, column, row) <= all } by {
     average_is_at_most_all(key, rows, column, row)
   }
