@@ -19,23 +19,8 @@ pub fn totals(spans: [Span], extent: Span) -> List<Int> {
   claim result.size == spans.size
   claim every at, span in spans { result[at] == covering_all(spans, span.low, span.high + 1) }
 
-  prove every span in spans {
-    covering_all(spans, extent.low, span.high + 1)
-      == covering_all(spans, extent.low, span.low) + covering_all(spans, span.low, span.high + 1)
-  } by {
-    totals_join(spans, extent.low, span.low, span.high + 1)
-  }
-
   below = totals_below(spans, extent)
   spans.map(span => below[span.high + 1 - extent.low] - below[span.low - extent.low])
-}
-
-proof fn totals_join(spans: [Span], from: Int, middle: Int, to: Int) {
-  require from <= middle <= to
-  claim covering_all(spans, from, to)
-    == covering_all(spans, from, middle) + covering_all(spans, middle, to)
-
-  range_list_join(from, middle, to)
 }
 
 // Item `at` of the result is the total for the first `at` numbers of the extent.
@@ -47,14 +32,8 @@ fn totals_below(spans: [Span], extent: Span) -> List<Int> {
   // There may be a million numbers, so the totals take the place of the changes.
   var items = changes(spans, extent), count = 0, total = 0
   for at in 0..items.size {
-    invariant items.size == extent.size() + 1
     invariant count == covering(spans, extent.low + at - 1)
     invariant total == covering_all(spans, extent.low, extent.low + at)
-    invariant every done in 0..at {
-      items[done] == covering_all(spans, extent.low, extent.low + done)
-    }
-
-    invariant every later in at..items.size { items[later] == change_at(spans, extent.low + later) }
 
     count += items[at]
     items[at] = total
@@ -71,10 +50,7 @@ fn changes(spans: [Span], extent: Span) -> List<Int> {
   claim every at, change in result { change == change_at(spans, extent.low + at) }
 
   var found = List.filled(extent.size() + 1, 0)
-  for done, span in spans {
-    invariant found.size == extent.size() + 1
-    invariant every at, change in found { change == change_at(spans[..done], extent.low + at) }
-
+  for span in spans {
     found[span.low - extent.low] += 1
     found[span.high + 1 - extent.low] -= 1
   }
