@@ -11,6 +11,7 @@ in a dimmer second group, the *near misses*, with the disagreement named.
 | Key | What it does |
 |-|-|
 | 1 to 9 | Answer, or change an answer. If the choices are many or long, m shows more |
+| A number, then Enter | Answer with a [measurement](#measurements) |
 | ↑ ↓, Tab | Move through the traits, or switch to the species |
 | n | Go to the suggested question |
 | s | Skip the question |
@@ -45,17 +46,46 @@ Save a spreadsheet as CSV in UTF-8, with commas, semicolons or tabs. This one is
 
 [The practice set](src/invented-practice-set.csv) is a longer example.
 
+## Measurements
+A trait is measured if its name ends with a unit in square brackets. Units aren't converted.
+
+    Species,Form,Spore length [µm],Lobe width [mm]
+    Explanation,Its shape.,Measure a ripe spore.,Measure near the tip.
+    Alpha,leafy,10-15,0.5-1.1
+    Beta,leafy,12–18,"1,1 - 3"
+    Gamma,leafy,(14-)16-20(-22),.5
+    Delta,crusty,30,
+
+- A cell is one number, or one range with a hyphen or an en dash. Rare extremes in parentheses count
+  in full, so Gamma's spores are 14 to 22.
+- A number is from 0 to 9999.99, with up to two decimals after a point or a comma. **A comma is
+  always a decimal mark,** in a cell or an answer: `12,14` is 12.14, and `1,200` is refused. In a
+  file that's separated by commas, such a cell needs quotes, which a spreadsheet adds.
+- Blanks and `?` work as for any trait. Any other cell, or one whose numbers go down, has the table
+  refused, with its line, trait and cell.
+
+To answer, type a number such as `14`, or a range such as `12-14` for several spores, and press
+Enter. It agrees with each cell that it shares a number with, ends included, so a spore of 14 fits
+Alpha, Beta and Gamma. Backspace erases, and Esc drops the typing and keeps any earlier reply. While
+you type, no other key or click does anything but quit.
+
+In a comparison, two ranges tell their species apart if they have no number in common. They're the
+same if both ends are equal, and otherwise partly shared.
+
 ## What's proved
 These hold for every table and every set of answers. The proofs start from the table as it was read,
 stop at the program's state, before it's drawn, and don't rule out a panic.
 - One wrong answer never loses the right lichen. An answer about a trait that's blank for a species
-  never changes where that species stands.
+  never changes where that species stands. Both hold for measurements, however far off.
+- A measurement disagrees with a recorded range exactly when they share no number. One that touches
+  it, even at its very end, never counts against the species.
 - The matches are exactly the species that disagree with no answer. The near misses are exactly
   those that disagree with one, and each is paired with that answer. No species is listed twice,
   and each group is in the table's order.
 - A question's score is the number of candidates expected to remain, as NOTES.md defines that. It's
-  exact unless a cell allows over 16 answers. Then that cell's average is rounded down, by less than
-  two millionths of a species.
+  exact unless a cell allows over 16 choices or hundredths. Then that cell's average is rounded down,
+  by less than two millionths of a species. Finding a measured trait's least and greatest numbers,
+  which a blank draws on, is only tested.
 - The suggested question is unanswered and unskipped, and can separate the candidates. No open
   question has a better score, and a tie goes to the first that can separate them. There's no
   suggestion exactly when no open question can separate the species that remain.
@@ -65,10 +95,15 @@ stop at the program's state, before it's drawn, and don't rule out a panic.
 - Choosing one of the choices on offer records that choice, for the question being asked. That, a
   skip or a clearing changes no other reply, and moving about or opening a page changes none. Which
   key does which is only tested.
+- Adding a character, erasing one or dropping the typing changes nothing but the typing. Entering it
+  records what it was read as, for the question being asked, as one step to undo. If it can't be
+  read, it stays, and no reply changes. Reading it, and that other keys and clicks do nothing
+  meanwhile, are only tested.
 - Opening and closing a page keeps the replies, the question, the choices on offer and the species'
   cursor. That the arrows return to their list, scrolled as it was, is only tested.
 - The summary below the species is always that of the present answers. Its words are only tested.
-- A trait counts as telling two lookalikes apart exactly when both record it and they share no value.
+- A trait counts as telling two lookalikes apart exactly when both record it and they share no value
+  or number. Two ranges count as the same exactly when both ends are equal.
 - Given how many rows the summary and the choices take, the main screen is refused exactly when they
   don't fit with three rows of each list and one of the explanation. Otherwise they get all of those
   rows. Counting the rows, and that 80 by 24 is always enough, are only tested.
@@ -79,7 +114,8 @@ stop at the program's state, before it's drawn, and don't rule out a panic.
 [A plain model](src/model.tests), which shares no code with the program, is compared with it on
 random tables:
 - After each of a run of mixed keys, the screen has the model's answers, species, disagreements and
-  question. A digit is taken to mean the choice that was drawn beside it.
+  question. A digit is taken to mean the choice that was drawn beside it. Some runs type,
+  correct, drop and enter measurements.
 - The summary gives the model's suggestion and estimate, and says when nothing left can separate
   the candidates. Lookalikes come in the model's order.
 - At 80 by 24, the arrows reach each species that remains, with its disagreement.
@@ -89,14 +125,17 @@ to 300 columns, that a disagreement too tall for its pane keeps the start of bot
 long names don't crowd it out. With long and awkward names and choices, at random sizes, a digit
 answers just when its choice is drawn beside it, and the key asks for a larger terminal just when it
 lacks room. Random keys and clicks then change nothing. A run that opens and closes a page after
-each random key shows the same screens as one that doesn't, scroll bars aside.
+each random key shows the same screens as one that doesn't, scroll bars aside. So does one that starts
+to type a measurement, presses other keys, clicks and drops it. At random sizes, typing works just
+when it can be seen, and never makes the terminal too small.
 
-Reading a table is only tested, including which of its cells are blank. Random tables are read the
-same whatever their separator, empty rows and columns, or invisible characters, and no answer counts
-against a random cell with a `?` in it. Refusing tables, the comparison, the help and the practice
-label have their own tests, and random keys, clicks and resizing are tried for panics. A script plays
-the built program on 20,000 species and 100 traits.
+Reading a table is only tested, including its numbers and which of its cells are blank. Random tables
+are read the same whatever their separator, empty rows and columns, or invisible characters, and no
+answer counts against a random cell with a `?` in it. Refusing tables, the comparison, the help and
+the practice label have their own tests, and random keys, clicks and resizing are tried for panics. A
+script plays the built program on 20,000 species and 100 traits, once with 20 of them measured.
 
 ## What's checked as it runs
 When a table is opened, each species is checked to have one cell for each trait, and each cell to
-name only that trait's choices, with no repeats. Positions and sums are checked where they're used.
+name only that trait's choices, with no repeats, or to lie between its least and greatest numbers.
+Positions and sums are checked where they're used.
