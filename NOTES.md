@@ -1,8 +1,10 @@
 # Notes
 
 ## Open questions
-- Some floras write rare extremes without their dashes, as in `(8)10-15(18)`. The ticket only gives
-  `(8-)10-15(-18)`, so the shorter form has the table refused. Should it be read?
+- Should "not orange" count against a species that varies, such as `orange|yellow`? The ticket says
+  that it counts against every species listed as orange. But it's a true answer for a yellow
+  specimen, and one wrong answer would then lose the right lichen, against rule 1. So it counts only
+  against a species that's listed as orange and nothing else.
 
 ## Rules that must always hold
 1. One wrong answer never loses the right lichen.
@@ -20,6 +22,8 @@
 10. A measurement that touches a species' range, even at its very end, never counts against it.
 11. One wrong measurement, however far off, never loses the right lichen.
 12. Nothing that's typed changes a reply until Enter accepts it.
+13. Pressing `-` never changes a reply.
+14. Ruling out a choice is one step, and one undo brings back exactly the replies from before.
 
 ## Other rules
 - The field that a question should narrow is the species that match every answer. When no open
@@ -73,7 +77,8 @@
 ## Other rules for measurements
 - Brackets with nothing in them aren't a unit, so `Spores []` isn't measured.
 - A point or a comma needs a decimal after it, so `5.` isn't a number. Leading zeros don't matter.
-- A single number may have rare extremes too, as in `(8-)10(-12)`.
+- A single number may have rare extremes too, as in `(8-)10(-12)` or `(8)10(12)`. Each extreme may
+  have its inner dash or not.
 - A measured cell that has nothing but `|` is blank, as in any trait. The numbers in a cell that's in
   doubt don't count toward the trait's least and greatest.
 - A cell is shown as written, but with single spaces, like the rest of the table.
@@ -83,3 +88,13 @@
   says that it isn't a number or a range. That message stays until the typing changes.
 - While the user types, the footer lists just the keys that work. The terminal's own Ctrl-C, Ctrl-Z
   and Ctrl-L still quit, suspend and redraw.
+
+## Other rules for ruling out
+- `-` needs a question with two or more choices, however few are on offer at once. Switching either
+  way keeps the same choices on offer.
+- Undo, clearing and starting over switch back even if they have nothing to take back. Undoing a
+  "not" doesn't switch to ruling out again.
+- A key that stays on the question isn't a move. So Tab, the arrows among the species, ↑ on the first
+  trait and n on the suggested one all leave it switched on. So does the Esc that closes a page.
+- A question that's answered with a "not" isn't suggested again, or named as one that could help,
+  even if its other choices could separate the candidates.
