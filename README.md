@@ -57,7 +57,7 @@ A trait is measured if its name ends with a unit in square brackets. Units aren'
     Delta,crusty,30,
 
 - A cell is one number, or one range with a hyphen or an en dash. Rare extremes in parentheses count
-  in full, so Gamma's spores are 14 to 22.
+  in full, so Gamma's spores are 14 to 22. Their dashes may be left out, as in `(14)16-20(22)`.
 - A number is from 0 to 9999.99, with up to two decimals after a point or a comma. **A comma is
   always a decimal mark,** in a cell or an answer: `12,14` is 12.14, and `1,200` is refused. In a
   file that's separated by commas, such a cell needs quotes, which a spreadsheet adds.

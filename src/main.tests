@@ -78,7 +78,19 @@ test "a table that can't be used is reported before the screen is taken" {
 
 test "a measurement that can't be read is refused, with its line, trait and cell" {
   run_as_written()
-  cell = each("15-10", "10 µm", "1.234", "8|16", "(12-)10-15", "1 200", "10000", "15–10")
+  cell = each(
+    "15-10",
+    "10 µm",
+    "1.234",
+    "8|16",
+    "(12-)10-15",
+    "1 200",
+    "10000",
+    "15–10",
+    "(12)10-15",
+    "10-15(12)",
+    "(10)",
+  )
   Fs.files["mine.csv"] = spores.replace("10-15", cell).into_bytes()
   Env.arguments = ["mine.csv"]
   expect main() == 1 and Stdout.out.is_empty()

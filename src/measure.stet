@@ -42,14 +42,14 @@ fn number_text(number: Hundredths) -> Text {
   if decimals == 0 { "{whole}" } else { "{whole}.{decimals.zero_pad(2).trim_suffix("0")}" }
 }
 
-// Reads a number or a range, with any rare extremes, as in "(8-)10-15(-18)". Returns none for any
-// other text, or if its numbers go down.
+// Reads a number or a range, with any rare extremes, as in "(8-)10-15(-18)" or "(8)10-15(18)".
+// Returns none for any other text, or if its numbers go down.
 pub fn parse(text: Str) -> Span? {
   plain = text.replace("–", "-")
   var usual: Str = plain.trim(), numbers = List<Hundredths>()
   if usual.strip_prefix("(") is some(rest) {
     (least, after) = rest.cut(')')
-    numbers.push(try parse_number(try least.trim().strip_suffix("-")))
+    numbers.push(try parse_number(least.trim().trim_suffix("-")))
     usual = try after
   }
 
@@ -59,7 +59,7 @@ pub fn parse(text: Str) -> Span? {
   if to is some(end) { numbers.push(try parse_number(end)) }
   if extreme is some(rest) {
     greatest = try rest.strip_suffix(")")
-    numbers.push(try parse_number(try greatest.trim().strip_prefix("-")))
+    numbers.push(try parse_number(greatest.trim().trim_prefix("-")))
   }
 
   if not numbers.is_sorted() { return none }

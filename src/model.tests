@@ -50,7 +50,15 @@ fn random_measured_cell(edit rng: random.Rng) -> List<Text> {
   if rng.below(5) == 0 { return [] }
   [a, b, c, d] = List.filled_by(4, _ => (F64(95 + rng.below(16)) / 100.0).to_fixed(2)).sorted()
     else panic("there are four")
-  forms: List<Text> = [b, "{b}-{c}", "{a} – {d}", "({a}-){b}-{c}(-{d})", "{b}(-{c})", "{b}-{c}?"]
+  forms: List<Text> = [
+    b,
+    "{b}-{c}",
+    "{a} – {d}",
+    "({a}-){b}-{c}(-{d})",
+    "({a}){b}-{c}({d})",
+    "{b}(-{c})",
+    "{b}-{c}?",
+  ]
   [forms[rng.below(forms.size)].replace(".", [".", ","][rng.below(2)])]
 }
 

@@ -13,6 +13,16 @@ pub const spores = """
   Epsilon,crusty,about 9?,
   """
 
+pub const colors = """
+  Species,Color,Form,Spore length [µm],Pegs
+  Explanation,The color when dry.,Its shape.,Measure a ripe spore.,Look with a lens.
+  Alpha,orange,leafy,10-15,yes
+  Beta,gray,leafy,(8)10-15(18),
+  Gamma,green,crusty,10-16,
+  Delta,orange,crusty,12-18,
+  Epsilon,,leafy,(9-)12-16(17),
+  """
+
 // Builds a key from rows such as "a ab -", which have a word for each trait. Every trait has the
 // choices a, b and c, and a dash is a blank.
 pub fn key_of(rows: [Str]) -> Key {

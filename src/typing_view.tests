@@ -1,4 +1,4 @@
-import ./samples { measured, spores }
+import ./samples { colors, measured, spores }
 import ./screens { app_for, down, frame_after, offered, panes, render, screen_after, typed, up }
 
 const backspace = "\x7f"
@@ -59,6 +59,15 @@ test "a range agrees with each cell that it touches, and rare extremes count in 
   beyond = panes(after("19-30\ru22\ru22.01\r")).1
   expect beyond.starts_with("Epsilon {heading}")
   expect beyond.contains("Gamma Spore length [µm]: (14-)16-20(-22) (you said 22.01)")
+}
+
+test "rare extremes count in full without their dashes too" {
+  var app = app_for(colors), session = ui.Session.new((80, 24))
+  expect panes(typed(edit session, edit app, "{down}{down}8\r")).1.starts_with("Beta {heading}")
+
+  beyond = panes(typed(edit session, edit app, "{up}{up}{down}{down}18.01\r")).1
+  expect beyond.starts_with(heading)
+  expect beyond.contains("Beta Spore length [µm]: (8)10-15(18) (you said 18.01)")
 }
 
 test "a measurement that's far off doesn't lose the right lichen" {
