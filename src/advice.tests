@@ -21,6 +21,11 @@ test "a skipped question isn't suggested" {
   expect advice_for(["a a", "b a"], "s.") == :exhausted
 }
 
+test "a question with a choice ruled out counts as answered" {
+  expect advice_for(["a a", "b a", "c a", "c b"], "A.") == :narrow(1)
+  expect advice_for(["a a", "b a", "c a"], "A.") == :exhausted
+}
+
 test "the matches are narrowed before the near misses" {
   expect advice_for(["a a a", "a a b", "b b a", "b c a", "b b a"], "a..") == :narrow(2)
 }

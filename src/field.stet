@@ -1,10 +1,10 @@
 // Sorts the species by how well they agree with the answers.
-import ./key { Cell, Key, Species, allows, allows_measurement }
+import ./key { Cell, Key, Species, allows, allows_measurement, allows_other_than }
 import ./measure { Span, share_a_number }
 
 // What the user has said about one trait. A list of replies has one for each trait, in the table's
-// order, so it doesn't record which was given first.
-pub type Reply = open | skipped | chose(Size) | measured(Span)
+// order, so it doesn't record which was given first. `excluded` says "not" that choice.
+pub type Reply = open | skipped | chose(Size) | excluded(Size) | measured(Span)
 
 // A species that disagrees with just one answer, which is the one for the trait in `column`.
 pub data NearMiss { row: Size, column: Size }
@@ -14,11 +14,12 @@ pub data Field { matches: List<Size>, near_misses: List<NearMiss> }
 
 pub type Standing = matches | near_miss(Size) | ruled_out
 
-// The table records this trait for the species, and the answer isn't among the recorded values, or
-// shares no number with the recorded range.
+// The table records this trait for the species, and the answer isn't among the recorded values,
+// rules out the only one, or shares no number with the recorded range.
 spec fn counts_against(cell: Cell, reply: Reply) -> Bool {
   match (cell, reply) {
     (:listed(choices), :chose(choice)) => not choices.has(choice)
+    (:listed(choices), :excluded(choice)) => choices.size == 1 and choices[0] == choice
     (:measured(span, _), :measured(answer)) => not share_a_number(span, answer)
     else => false
   }
@@ -80,6 +81,7 @@ fn agrees(cell: Cell, reply: Reply) -> Bool {
   match reply {
     :open | :skipped => true
     :chose(choice) => allows(cell, choice)
+    :excluded(choice) => allows_other_than(cell, choice)
     :measured(answer) => allows_measurement(cell, answer)
   }
 }
@@ -189,6 +191,7 @@ pub proof fn one_wrong_answer_is_forgiven(
     column == wrong or match reply {
       :open | :skipped => true
       :chose(choice) => choice == specimen[column]
+      :excluded(choice) => choice != specimen[column]
       :measured(answer) => answer.has(specimen[column])
     }
   }

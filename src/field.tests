@@ -24,6 +24,17 @@ test "a variable species agrees with each of its values, and no other" {
   expect field_of(["ac"], "b").matches.is_empty()
 }
 
+test "ruling a choice out counts against the species that have only that value" {
+  field = field_of(["a", "b", "-", "bc", "ab", "abc"], "A")
+  expect field == Field { matches: [1, 2, 3, 4, 5], near_misses: [NearMiss { row: 0, column: 0 }] }
+}
+
+// The specimen shows b, b and a, so only the last answer is wrong.
+test "ruling out a value that a species only sometimes has doesn't spend the one wrong answer" {
+  expect field_of(["ab ab a"], each("A.b", "AAb", "AAA")).near_misses
+    == [NearMiss { row: 0, column: 2 }]
+}
+
 test "a measurement agrees with each range that it touches, and with a blank" {
   cases: List<(Text, List<Size>)> = [
     ("14", [0, 1, 2, 4]),

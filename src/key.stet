@@ -49,6 +49,14 @@ pub fn allows(cell: Cell, choice: Int) -> Bool {
   choices.any(listed => listed == choice)
 }
 
+// A species that varies may show another of its values, so "not" that choice can be true of it.
+pub fn allows_other_than(cell: Cell, choice: Int) -> Bool {
+  claim if cell is :blank { result }
+
+  :listed(choices) = cell else return true
+  choices.any(listed => listed != choice)
+}
+
 pub fn allows_measurement(cell: Cell, answer: Span) -> Bool {
   claim if cell is :blank { result }
   claim if cell is :measured(span, _) { result == share_a_number(span, answer) }

@@ -5,7 +5,16 @@ import random
 // `cells[row][column]` has the values that are written in a cell.
 pub data Sheet { traits: List<Text>, species: List<Text>, cells: List<List<List<Text>>> }
 
-pub type Said = nothing | skipped | value(Text)
+pub type Said = nothing | skipped | value(Text) | anything_but(Text)
+
+// Returns an answer as it should be shown.
+pub fn Said.answer(self) -> Text? {
+  match self {
+    :nothing | :skipped => none
+    :value(value) => value
+    :anything_but(value) => "not {value}"
+  }
+}
 
 // Each trait draws on its own number of values. There are at most 16, so that scores are exact.
 pub fn Sheet.random(edit rng: random.Rng, max_species: Size = 8) -> Sheet {
@@ -123,6 +132,16 @@ fn Sheet.agrees(self, row: Size, column: Size, value: Str) -> Bool {
   hundredths_in(@cells[row][column][0]).any(number => given.has(number))
 }
 
+// An answer fits a species if it could be true of some specimen.
+fn Sheet.fits(self, row: Size, column: Size, given: Said) -> Bool {
+  match given {
+    :nothing | :skipped => true
+    :value(value) => @agrees(row, column, value)
+    :anything_but(value) =>
+      @choices(column).any(other => other != value and @agrees(row, column, other))
+  }
+}
+
 // Returns the hundredths in each of these species' cells. A blank has none.
 fn Sheet.numbers(self, rows: [Size], column: Size) -> List<List<Int>> {
   rows.map(row => if @is_blank(row, column) {
@@ -138,8 +157,7 @@ fn left_by(cells: [List<Int>], number: Int) -> Int {
 
 // Returns the traits in which this species disagrees with what was said.
 pub fn Sheet.misses(self, said: [Said], row: Size) -> List<Size> {
-  up_to(said.size)
-    .filter(column => said[column] is :value(value) and not @agrees(row, column, value))
+  up_to(said.size).filter(column => not @fits(row, column, said[column]))
 }
 
 pub fn Sheet.rows_missing(self, said: [Said], count: Int) -> List<Size> {
@@ -153,7 +171,7 @@ pub fn Sheet.remaining(self, said: [Said]) -> List<Size> {
 // Returns a near miss's name and its disagreement, as the list of species should give them.
 pub fn Sheet.near_miss_entry(self, said: [Said], row: Size) -> Text {
   [column] = @misses(said, row) else panic("it isn't a near miss")
-  :value(answer) = said[column] else panic("it wasn't answered")
+  answer = said[column].answer() else panic("it wasn't answered")
   values = @choices(column).filter(value => @cells[row][column].has(value))
   "{@species[row]} {@traits[column]}: {values.join(" or ")} (you said {answer})"
 }

@@ -44,11 +44,13 @@ fn cell_of(word: Str) -> Cell {
   if word == "-" { :blank } else { :listed(word.bytes.map(c => Size(c - 'a'))) }
 }
 
-// Reads a letter for each trait: a choice, a dot if it's open, or s if it's skipped.
+// Reads a letter for each trait: a choice, its capital to rule it out, a dot if it's open, or s if
+// it's skipped.
 pub fn replies_of(letters: Str) -> List<Reply> {
   letters.bytes.map(letter => match letter {
     '.' => Reply.open
     's' => Reply.skipped
+    'A'..='C' => Reply.excluded(Size(letter - 'A'))
     else => Reply.chose(Size(letter - 'a'))
   })
 }

@@ -160,7 +160,7 @@ fn trait_line(inquiry: Inquiry, column: Size) {
   given = inquiry.replies[column]
   said = wording.reply(inquiry.key.value, column, given)
   (mark, status, style) = match given {
-    :chose(_) | :measured(_) => ("✓", said, look.answered)
+    :chose(_) | :excluded(_) | :measured(_) => ("✓", said, look.answered)
     :skipped => ("-", said, look.dim)
     :open if inquiry.advice.column() == column => ("*", "suggested", look.accent)
     :open => (" ", said, Style {})

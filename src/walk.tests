@@ -95,17 +95,15 @@ fn shown_beside(screen: Str, pressed: Str) -> Text? {
 }
 
 fn Notebook.status(self, column: Size) -> Text {
-  match @said[column] {
-    :value(value) => value
-    :skipped => "skipped"
-    :nothing => if @sheet.suggestion(@said) == column { "suggested" } else { "" }
-  }
+  if @said[column].answer() is some(answer) { return answer }
+  if @said[column] is :skipped { return "skipped" }
+  if @sheet.suggestion(@said) == column { "suggested" } else { "" }
 }
 
 fn Notebook.traits_pane(self) -> Text {
   lines = List.filled_by(@said.size, column => {
     mark = match @said[column] {
-      :value(_) => "✓"
+      :value(_) | :anything_but(_) => "✓"
       :skipped => "-"
       :nothing => if @status(column).is_empty() { "" } else { "*" }
     }

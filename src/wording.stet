@@ -32,6 +32,7 @@ pub fn reply(key: Key, column: Size, given: Reply) -> Text {
     :open => ""
     :skipped => "skipped"
     :chose(choice) => key.traits[column].choices[choice]
+    :excluded(choice) => "not {key.traits[column].choices[choice]}"
     :measured(answer) => answer.text()
   }
 }

@@ -15,6 +15,9 @@ fn summary_of(rows: [Str], letters: Str) -> Text { summary(inquiry_of(rows, lett
 test "a disagreement names the trait, the table's values and the answer" {
   inquiry = inquiry_of(["a a", "a bc"], "aa")
   expect disagreement(inquiry, inquiry.field.near_misses[0]) == "trait 1: b or c (you said a)"
+
+  excluded = inquiry_of(["a a", "a bc"], "aA")
+  expect disagreement(excluded, excluded.field.near_misses[0]) == "trait 1: a (you said not a)"
 }
 
 test "a suggestion says what it's for" {
@@ -70,7 +73,7 @@ fn reply_at_random(edit rng: random.Rng, sheet: Sheet) -> (Inquiry, List<Said>) 
   var inquiry = Inquiry.new(key_file.parse(sheet.csv())), said = List<Said>()
   for column in 0..sheet.traits.size {
     choices = sheet.choices(column)
-    match rng.below(6) {
+    match rng.below(7) {
       0 | 1 if not choices.is_empty() => {
         choice = rng.below(choices.size)
         inquiry.reply(
@@ -82,6 +85,11 @@ fn reply_at_random(edit rng: random.Rng, sheet: Sheet) -> (Inquiry, List<Said>) 
       2 => {
         inquiry.reply(column, :skipped)
         said.push(:skipped)
+      }
+      3 if choices.size >= 2 and not sheet.is_measured(column) => {
+        choice = rng.below(choices.size)
+        inquiry.reply(column, :excluded(choice))
+        said.push(:anything_but(choices[choice]))
       }
       else => said.push(:nothing)
     }
