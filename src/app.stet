@@ -26,14 +26,16 @@ pub type App {
   pub readonly inquiry: Inquiry,
   pub readonly screen: Screen = :key,
   pub readonly summary: Text = "",
-  pub readonly column: Size = 0,        // the question that's being asked
-  pub readonly first_choice: Size = 0,  // the choice that the key 1 stands for
-  pub readonly typing: Typing? = none,  // a measurement that isn't entered yet
-  pub species_cursor: Size = 0,         // a position in the field's rows
-  pub is_on_species: Bool = false,      // whether that list has the arrows
+  pub readonly column: Size = 0,             // the question that's being asked
+  pub readonly first_choice: Size = 0,       // the choice that the key 1 stands for
+  pub readonly typing: Typing? = none,       // a measurement that isn't entered yet
+  pub readonly is_ruling_out: Bool = false,  // whether a digit answers "not" its choice
+  pub species_cursor: Size = 0,              // a position in the field's rows
+  pub is_on_species: Bool = false,           // whether that list has the arrows
 }
   claim @column < @inquiry.key.traits.size
   claim @first_choice == 0 or @first_choice < @inquiry.key.traits[@column].choices.size
+  claim if @is_ruling_out { @inquiry.key.traits[@column].choices.size >= 2 }
 
   // The summary is never out of date.
   claim @summary == wording.summary(@inquiry)
@@ -73,12 +75,16 @@ pub fn App.question(self) -> read Trait { @inquiry.key.traits[@column] }
 pub fn App.ask(edit self, column: Size) {
   require column < @inquiry.replies.size
   claim @column == column and @inquiry == old @inquiry
+  claim @is_ruling_out == (old @is_ruling_out and column == old @column)
 
-  if column != @column { (@column, @first_choice) = (column, 0) }
+  if column != @column {
+    (@column, @first_choice, @is_ruling_out) = (column, 0, false)
+  }
 }
 
 pub fn App.ask_suggested(edit self) {
   claim @inquiry == old @inquiry
+  claim @is_ruling_out == (old @is_ruling_out and @column == old @column)
 
   if @inquiry.advice.column() is some(column) { @ask(column) }
 }
@@ -104,23 +110,42 @@ fn page_size(choices: [Text]) -> Size {
 }
 
 pub fn App.offer_more_choices(edit self) {
-  claim @inquiry == old @inquiry
+  claim @inquiry == old @inquiry and @is_ruling_out == old @is_ruling_out
 
   next = @first_choice + @offered_choices().size
   @first_choice = if next < @question().choices.size { next } else { 0 }
+}
+
+pub fn App.can_rule_out(self) -> Bool { @question().choices.size >= 2 }
+
+// Switches to ruling out, or back.
+pub fn App.switch_ruling_out(edit self) {
+  require @can_rule_out()
+
+  // Nothing else changes, and so no reply does.
+  claim self == App { ..old self, is_ruling_out: not old @is_ruling_out }
+
+  @is_ruling_out = not @is_ruling_out
 }
 
 // `offered` is a position in `offered_choices`.
 pub fn App.answer(edit self, offered: Size) {
   require offered < @offered_choices().size
 
-  // The choice that was offered is recorded, for the question that was asked.
-  claim @inquiry.replies[old @column] is :chose(choice)
+  // The choice that was offered is recorded or ruled out, for the question that was asked.
+  claim @inquiry.replies[old @column] is :chose(choice) | :excluded(choice)
     and (old self).question().choices[choice] == (old self).offered_choices()[offered]
-    and is_only_change(old @inquiry, @inquiry, old @column, :chose(choice))
+    and is_only_change(
+      old @inquiry,
+      @inquiry,
+      old @column,
+      if old @is_ruling_out { :excluded(choice) } else { :chose(choice) },
+    )
   claim @has_moved_on_from(old @column) and is_one_step(old @inquiry, @inquiry)
+  claim not @is_ruling_out
 
-  @reply(:chose(@first_choice + offered))
+  choice = @first_choice + offered
+  @reply(if @is_ruling_out { :excluded(choice) } else { :chose(choice) })
 }
 
 pub fn App.type_character(edit self, c: Char) {
@@ -169,6 +194,7 @@ pub fn App.enter_typing(edit self) {
 pub fn App.skip(edit self) {
   claim is_only_change(old @inquiry, @inquiry, old @column, :skipped)
   claim @has_moved_on_from(old @column) and is_one_step(old @inquiry, @inquiry)
+  claim not @is_ruling_out
 
   @reply(:skipped)
 }
@@ -176,15 +202,16 @@ pub fn App.skip(edit self) {
 // Takes back the reply to the present question, and stays on it.
 pub fn App.clear(edit self) {
   claim is_only_change(old @inquiry, @inquiry, old @column, :open) and @column == old @column
-  claim is_one_step(old @inquiry, @inquiry)
+  claim is_one_step(old @inquiry, @inquiry) and not @is_ruling_out
 
   @record(:open)
 }
 
 // Takes back the latest change, and returns to its question.
 pub fn App.undo(edit self) {
-  claim @inquiry == undone(old @inquiry)
+  claim @inquiry == undone(old @inquiry) and not @is_ruling_out
 
+  @is_ruling_out = false
   var inquiry = @inquiry
   column = inquiry.undo() else return
   @change_to(inquiry)
@@ -193,7 +220,7 @@ pub fn App.undo(edit self) {
 
 pub fn App.start_over(edit self) {
   claim @inquiry.replies.all(reply => reply is :open) and @has_moved_on_from(old @column)
-  claim is_one_step(old @inquiry, @inquiry)
+  claim is_one_step(old @inquiry, @inquiry) and not @is_ruling_out
 
   var inquiry = @inquiry
   inquiry.start_over()
@@ -254,4 +281,5 @@ fn App.change_to(edit self, take inquiry: Inquiry) {
   @summary = wording.summary(inquiry)
   @inquiry = inquiry
   @species_cursor = 0
+  @is_ruling_out = false
 }

@@ -231,21 +231,25 @@ fn indented(columns: Size, text: Str, style: Style, height: ui.Length = :auto) {
 
 fn question(edit app: App, layout: Layout) {
   asked = app.question()
-  said = wording.reply(app.inquiry.key.value, app.column, app.inquiry.replies[app.column])
-  ui.panel(
-    if said.is_empty() { asked.name } else { "{asked.name}: {said}" },
-    padding: (1, 0),
-    () => {
-      ui.column(height: :fixed(layout.room.parts.explanation), () => ui.text(asked.explanation))
-      look.show_rows(layout.choices)
-    },
-  )
+  ui.panel(question_title(app), padding: (1, 0), () => {
+    ui.column(height: :fixed(layout.room.parts.explanation), () => ui.text(asked.explanation))
+    look.show_rows(layout.choices)
+  })
 
   if app.question().extent is not none { typing_view.take_keys(edit app) }
+  if app.can_rule_out() and ui.is_pressed(:char('-')) { app.switch_ruling_out() }
+  if app.is_ruling_out and ui.is_pressed(:escape) { app.switch_ruling_out() }
   if has_more_choices(app) and ui.is_pressed(:char('m')) { app.offer_more_choices() }
   for offered in 0..app.offered_choices().size {
     if ui.is_pressed(:char(Char(u8('1' + offered)))) { return app.answer(offered) }
   }
+}
+
+fn question_title(app: App) -> Text {
+  name = app.question().name
+  if app.is_ruling_out { return "Rule out: {name}" }
+  said = wording.reply(app.inquiry.key.value, app.column, app.inquiry.replies[app.column])
+  if said.is_empty() { name } else { "{name}: {said}" }
 }
 
 fn has_more_choices(app: App) -> Bool { app.question().choices.size > app.offered_choices().size }

@@ -16,6 +16,10 @@ const keys: Text = "1 1 1 2 2 2 3 4 5 6 7 8 9 m m m s s u u {backspace} x {delet
 const measuring_keys: Text = "1 1 1 2 0 1,0 .98 0.95-1.0 -1.10 5 - . \r \r \r \r \r \r \x1b \x1b "
   + "{backspace} {backspace} s u x {delete} r n {up} {up} {down} {down} \t"
 
+const ruling_out_keys: Text =
+  "- - - - - - - - 1 1 1 2 2 2 3 9 m m s u u {backspace} x {delete} r n "
+    + "\x1b {up} {up} {down} {down} \t e-1ue ?-2x?"
+
 // What the user believes that they've told the key, and which trait they're at.
 type Notebook {
   sheet: Sheet,
@@ -23,6 +27,7 @@ type Notebook {
   column: Size = 0,
   is_on_species: Bool = false,
   typed: Text? = none,
+  is_ruling_out: Bool = false,
   earlier: List<(List<Said>, Size)> = [],
 }
 
@@ -58,13 +63,18 @@ fn Notebook.go_on_typing(edit self, typed: Str, pressed: Str) {
 
 // A digit means whatever the screen showed beside it.
 fn Notebook.press(edit self, pressed: Str, screen: Str) {
+  asked = @column
   if @typed is some(typed) {
     @go_on_typing(typed, pressed)
   } else if @can_measure() and pressed != "-" and "0123456789.,-".bytes.has(pressed[0]) {
     @typed = pressed
   } else if shown_beside(screen, pressed) is some(value) and pressed.to_int() is not none {
-    @write(:value(value))
+    @write(if @is_ruling_out { :anything_but(value) } else { :value(value) })
     @move_on()
+    @is_ruling_out = false
+  } else if pressed == "-" {
+    has_choices = not @sheet.is_measured(@column) and @sheet.choices(@column).size >= 2
+    @is_ruling_out = has_choices and not @is_ruling_out
   } else if pressed == "s" {
     @write(:skipped)
     @move_on()
@@ -85,6 +95,13 @@ fn Notebook.press(edit self, pressed: Str, screen: Str) {
     @column = min(@column + 1, @said.size - 1)
   }
 
+  if @column != asked
+      or pressed is "\x1b" | "s" | "u" | "x" | "r"
+      or pressed == backspace
+      or pressed == delete {
+    @is_ruling_out = false
+  }
+
   // With no species left, there's only one list.
   if @sheet.remaining(@said).is_empty() { @is_on_species = false }
 }
@@ -98,6 +115,12 @@ fn Notebook.status(self, column: Size) -> Text {
   if @said[column].answer() is some(answer) { return answer }
   if @said[column] is :skipped { return "skipped" }
   if @sheet.suggestion(@said) == column { "suggested" } else { "" }
+}
+
+fn Notebook.title(self) -> Text {
+  name = @sheet.traits[@column]
+  if @is_ruling_out { return "Rule out: {name}" }
+  if @said[@column] is :nothing { name } else { "{name}: {@status(@column)}" }
 }
 
 fn Notebook.traits_pane(self) -> Text {
@@ -142,6 +165,13 @@ test "the screen follows measurements too, and only once Enter accepts them" (se
   expect_walk_agrees(edit rng, sheet, measuring_keys)
 }
 
+test "the screen follows choices that are ruled out, and each way of switching back" (seed: u64) {
+  set_time_limit(120s)
+  var rng = random.new(seed)
+  sheet = Sheet.random(edit rng)
+  expect_walk_agrees(edit rng, sheet, ruling_out_keys)
+}
+
 fn expect_walk_agrees(edit rng: random.Rng, sheet: Sheet, key_list: Str) {
   var notebook = Notebook { sheet, said: List.filled(sheet.traits.size, Said.nothing) }
   notebook.move_on()
@@ -160,9 +190,7 @@ fn expect_walk_agrees(edit rng: random.Rng, sheet: Sheet, key_list: Str) {
     expect closed_up(screen).contains(wording.summary(app.inquiry))
 
     name = sheet.traits[notebook.column]
-    is_open = notebook.said[notebook.column] is :nothing
-    title = if is_open { name } else { "{name}: {notebook.status(notebook.column)}" }
-    expect screen.contains("╭ {title} ─") and screen.contains("│ About {name}.")
+    expect screen.contains("╭ {notebook.title()} ─") and screen.contains("│ About {name}.")
     expect shown_beside(screen, ">")
       == if notebook.can_measure() { notebook.typed else "" } else { none }
 
