@@ -55,7 +55,7 @@ fn Run.fidget(edit self, edit rng: random.Rng) {
     events =
       @session.active_events().filter(event => event is not :key(:char(_) | :enter | :escape, _))
     @session.send_event(events[rng.below(events.size)])
-    _ = @press(["", "", "1", "s", "u", down, page_down, "\t", shift_tab][rng.below(9)])
+    _ = @press(["", "", "1", "-", "s", "u", down, page_down, "\t", shift_tab][rng.below(10)])
   }
 }
 
@@ -71,6 +71,7 @@ fn random_move(edit rng: random.Rng) -> Text {
     "1",
     "2",
     "m",
+    "-",
     "u",
   ]
   moves[rng.below(moves.size)]

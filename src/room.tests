@@ -145,6 +145,21 @@ test "at any size, a digit answers just when its choice is shown beside it" (see
   }
 }
 
+test "at any size, ruling out takes no more room, and a digit keeps its choice" (seed: u64) {
+  set_time_limit(120s)
+  var rng = random.new(seed)
+  var (app, _) = at_awkward_question(edit rng)
+  size = [(80, 24), (rng.below(100), rng.below(40)), (rng.below(16), 300)][rng.below(3)]
+  var ruling_out = copy app
+  expect offered(screen_at(size, edit ruling_out, "-")) == offered(screen_at(size, edit app))
+
+  digit = "{1 + rng.below(4)}"
+  _ = screen_at(size, edit app, digit)
+  _ = screen_at(size, edit ruling_out, digit)
+  expect ruling_out.inquiry.replies[4]
+    == if app.inquiry.replies[4] is :chose(choice) { :excluded(choice) } else { :open }
+}
+
 // Returns how many rows are inside the lists, in the summary and in the choices of a main screen.
 fn rows_in(screen: Str) -> (Int, Int, Int) {
   lines = screen.lines()

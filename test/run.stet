@@ -103,6 +103,10 @@ fn main() {
     ("", "20,000 matches"),
     ("1".repeat(30), "One match: S0. No other species remains."),
     ("c", "Lookalike 1 of 19999"),
+
+    // Ruling a choice out leaves most of the species, so there's more to score after it.
+    ("cr-", "Rule out: Trait"),
+    ("2{"-2".repeat(99)}", "One match: S0. No other species remains."),
   ])
 
   // The first answers leave every species, so each has all the open traits scored again.
