@@ -11,6 +11,7 @@ in a dimmer second group, the *near misses*, with the disagreement named.
 | Key | What it does |
 |-|-|
 | 1 to 9 | Answer, or change an answer. If the choices are many or long, m shows more |
+| -, then 1 to 9 | [Rule a choice out](#ruling-a-choice-out), as in "not orange" |
 | A number, then Enter | Answer with a [measurement](#measurements) |
 | ↑ ↓, Tab | Move through the traits, or switch to the species |
 | n | Go to the suggested question |
@@ -24,6 +25,20 @@ If the terminal lacks room for the question, its choices, the summary and three 
 the key says that it's too small, and you can only enlarge it or quit.
 At 80 by 24 or larger, that message never appears, whatever the table.
 A choice that's wider than 300 columns is offered cut short, and comparing species shows it in full.
+
+## Ruling a choice out
+If you can't tell gray from green, but you're sure that it isn't orange, press `-` and then orange's
+digit. That works on any question with two or more choices, and its title reads `Rule out: Color`
+until you answer. To switch back without answering, press `-` again or Esc. Moving to another
+question, skipping, undoing, clearing and starting over switch back too.
+
+"Not orange" counts against the species that the table lists as orange and nothing else. **One that
+varies, such as `orange|yellow`, still agrees,** since your specimen may be a yellow one. So does a
+blank.
+
+It's one answer like any other. It replaces the question's earlier reply, even another "not", and u
+takes it back. The question then counts as answered, and suggestions assume ordinary answers to the
+rest.
 
 ## Your own table
 Save a spreadsheet as CSV in UTF-8, with commas, semicolons or tabs. This one is invented too:
@@ -76,7 +91,9 @@ same if both ends are equal, and otherwise partly shared.
 These hold for every table and every set of answers. The proofs start from the table as it was read,
 stop at the program's state, before it's drawn, and don't rule out a panic.
 - One wrong answer never loses the right lichen. An answer about a trait that's blank for a species
-  never changes where that species stands. Both hold for measurements, however far off.
+  never changes where that species stands. Both hold for measurements, however far off, and for
+  choices that are ruled out.
+- Ruling a choice out counts against exactly the species that have that value and no other.
 - A measurement disagrees with a recorded range exactly when they share no number. One that touches
   it, even at its very end, never counts against the species.
 - The matches are exactly the species that disagree with no answer. The near misses are exactly
@@ -92,9 +109,12 @@ stop at the program's state, before it's drawn, and don't rule out a panic.
 - Two answers to different questions give the same species and the same suggestion in either order,
   since the result depends only on the present answers. Each undo takes back exactly one answer,
   skip, clearing or fresh start, and restores the replies, the species and the suggestion.
-- Choosing one of the choices on offer records that choice, for the question being asked. That, a
-  skip or a clearing changes no other reply, and moving about or opening a page changes none. Which
-  key does which is only tested.
+- Choosing one of the choices on offer records that choice, or "not" that choice while ruling out,
+  for the question being asked, as one step to undo. That, a skip or a clearing changes no other
+  reply, and moving about or opening a page changes none. Which key does which is only tested.
+- Switching to ruling out, or back, changes nothing else, and so no reply. It's only ever on for a
+  question with two or more choices. Answering, skipping, undoing, clearing, starting over and moving
+  to another question switch it off. More choices or a page leave it as it was.
 - Adding a character, erasing one or dropping the typing changes nothing but the typing. Entering it
   records what it was read as, for the question being asked, as one step to undo. If it can't be
   read, it stays, and no reply changes. Reading it, and that other keys and clicks do nothing
@@ -115,7 +135,7 @@ stop at the program's state, before it's drawn, and don't rule out a panic.
 random tables:
 - After each of a run of mixed keys, the screen has the model's answers, species, disagreements and
   question. A digit is taken to mean the choice that was drawn beside it. Some runs type,
-  correct, drop and enter measurements.
+  correct, drop and enter measurements, and some rule choices out.
 - The summary gives the model's suggestion and estimate, and says when nothing left can separate
   the candidates. Lookalikes come in the model's order.
 - At 80 by 24, the arrows reach each species that remains, with its disagreement.
@@ -127,13 +147,15 @@ answers just when its choice is drawn beside it, and the key asks for a larger t
 lacks room. Random keys and clicks then change nothing. A run that opens and closes a page after
 each random key shows the same screens as one that doesn't, scroll bars aside. So does one that starts
 to type a measurement, presses other keys, clicks and drops it. At random sizes, typing works just
-when it can be seen, and never makes the terminal too small.
+when it can be seen, and never makes the terminal too small, and ruling out offers the same choices
+under the same digits.
 
 Reading a table is only tested, including its numbers and which of its cells are blank. Random tables
 are read the same whatever their separator, empty rows and columns, or invisible characters, and no
 answer counts against a random cell with a `?` in it. Refusing tables, the comparison, the help and
 the practice label have their own tests, and random keys, clicks and resizing are tried for panics. A
-script plays the built program on 20,000 species and 100 traits, once with 20 of them measured.
+script plays the built program on 20,000 species and 100 traits, once with 20 of them measured and
+once ruling out a choice of each.
 
 ## What's checked as it runs
 When a table is opened, each species is checked to have one cell for each trait, and each cell to

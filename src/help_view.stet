@@ -5,6 +5,7 @@ import ./look
 
 const keys: List<(Str, Str)> = [
   ("1 to 9", "Answer the question, or change its answer"),
+  ("-", "Rule out: a digit then answers \"not\" its choice. Esc cancels"),
   ("m", "Show more choices, if they don't all fit"),
   ("↑ ↓", "Go to any trait, or move through the species"),
   ("Tab", "Switch between the traits and the species"),
@@ -23,7 +24,7 @@ pub fn help(edit app: App) {
     ui.text(
       "Start with whatever is easiest to see. A match agrees with every answer. A near miss "
         + "disagrees with just one, and stays in the dim group in case that answer is wrong. A "
-        + "trait that the table leaves blank never counts against a species."
+        + "blank in the table never counts against a species."
     )
     ui.text(
       "For a measurement, type a number or a range in its [unit], such as 12-14.5, then Enter. A "
