@@ -66,7 +66,6 @@ pub fn standing(species: Species, replies: [Reply]) -> Standing {
     invariant if missed is some(first) { first < column }
 
     if not agrees(species.cells[column], reply) {
-      prove contradicts(species, replies, column)
       if missed is not none { return :ruled_out }
       missed = column
     }
