@@ -94,7 +94,7 @@
   way keeps the same choices on offer.
 - Undo, clearing and starting over switch back even if they have nothing to take back. Undoing a
   "not" doesn't switch to ruling out again.
-- A key that stays on the question isn't a move. So Tab, the arrows among the species, ↑ on the first
-  trait and n on the suggested one all leave it switched on. So does the Esc that closes a page.
+- A key that stays on the question isn't a move. So Tab, the arrows among the species, ↑ on the
+  first trait and n on the suggested one all leave it switched on. So does the Esc that closes a page.
 - A question that's answered with a "not" isn't suggested again, or named as one that could help,
   even if its other choices could separate the candidates.
