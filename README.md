@@ -89,46 +89,57 @@ same if both ends are equal, and otherwise partly shared.
 
 ## What's proved
 These hold for every table and every set of answers. The proofs start from the table as it was read,
-stop at the program's state, before it's drawn, and don't rule out a panic.
-- One wrong answer never loses the right lichen. An answer about a trait that's blank for a species
-  never changes where that species stands. Both hold for measurements, however far off, and for
-  choices that are ruled out.
+and don't rule out a panic. They say what each action does, such as answering or undoing. Which
+actions a key or a click sets off, and what's then drawn, are only tested.
+
+**Which species remain**
+- One wrong answer never loses the right lichen, as long as the table's row is true of your specimen.
+  An answer about a trait that's blank for a species never changes where that species stands. Both
+  hold for measurements, however far off, and for choices that are ruled out.
 - Ruling a choice out counts against exactly the species that have that value and no other.
 - A measurement disagrees with a recorded range exactly when they share no number. One that touches
   it, even at its very end, never counts against the species.
 - The matches are exactly the species that disagree with no answer. The near misses are exactly
   those that disagree with one, and each is paired with that answer. No species is listed twice,
   and each group is in the table's order.
-- A question's score is the number of candidates expected to remain, as NOTES.md defines that. It's
-  exact unless a cell allows over 16 choices or hundredths. Then that cell's average is rounded down,
-  by less than two millionths of a species. Finding a measured trait's least and greatest numbers,
-  which a blank draws on, is only tested.
-- The suggested question is unanswered and unskipped, and can separate the candidates. No open
-  question has a better score, and a tie goes to the first that can separate them. There's no
-  suggestion exactly when no open question can separate the species that remain.
-- Two answers to different questions give the same species and the same suggestion in either order,
-  since the result depends only on the present answers. Each undo takes back exactly one answer,
-  skip, clearing or fresh start, and restores the replies, the species and the suggestion.
-- Choosing one of the choices on offer records that choice, or "not" that choice while ruling out,
-  for the question being asked, as one step to undo. That, a skip or a clearing changes no other
-  reply, and moving about or opening a page changes none. Which key does which is only tested.
-- Switching to ruling out, or back, changes nothing else, and so no reply. It's only ever on for a
-  question with two or more choices. Answering, skipping, undoing, clearing, starting over and moving
-  to another question switch it off. More choices or a page leave it as it was.
-- Adding a character, erasing one or dropping the typing changes nothing but the typing. Entering it
-  records what it was read as, for the question being asked, as one step to undo. If it can't be
-  read, it stays, and no reply changes. Reading it, and that other keys and clicks do nothing
-  meanwhile, are only tested.
-- Opening and closing a page keeps the replies, the question, the choices on offer and the species'
-  cursor. That the arrows return to their list, scrolled as it was, is only tested.
-- The summary below the species is always that of the present answers. Its words are only tested.
+- The same answers and skips give the same species and the same suggestion, in any order.
+
+**What's suggested**
+
+A question is *open* until it's answered or skipped. A "not" counts as its answer, even if the other
+choices could still separate the species.
+- Of the open questions that can separate the matches, the one that's suggested is expected to leave
+  the fewest, as NOTES.md defines that. If none can, the matches and near misses are taken together.
+  A tie goes to the first in the table.
+- There's no suggestion exactly when no open question can separate the species that remain.
+- The expected numbers that are compared are exact, unless a cell allows over 16 choices or
+  hundredths. Then they may be low, by less than two millionths of a species. A blank measurement is
+  taken to lie between the trait's least and greatest numbers, and finding those is only tested.
+- The summary below the species is never out of date. What it says is only tested, including its
+  estimate and "Nothing left can separate".
+
+**Answering and taking back**
+- Picking a choice records it for the question being asked, or "not" that choice while ruling out.
+  Answering, skipping or clearing changes no other question's reply, and moving about changes none.
+- Each undo takes back exactly one answer, skip, clearing or fresh start, and restores the replies,
+  the species and the suggestion. One that changed nothing, such as the same answer again, doesn't
+  count, so undo takes back the one before it.
+- Switching to ruling out, or back, changes nothing else. It's only ever on for a question with two
+  or more choices. Answering, skipping, undoing, clearing, starting over and moving to another
+  question switch it off. Showing more choices leaves it as it was.
+- Typing, erasing or dropping a measurement changes nothing but what's typed. Entering it answers the
+  question being asked, or changes no reply if it can't be read. Reading its numbers is only tested.
+- Opening or closing the help, an explanation or a comparison changes nothing but which page is
+  shown. That both lists keep their place meanwhile is only tested.
+
+**Comparing, and the screen**
 - A trait counts as telling two lookalikes apart exactly when both record it and they share no value
   or number. Two ranges count as the same exactly when both ends are equal.
-- Given how many rows the summary and the choices take, the main screen is refused exactly when they
-  don't fit with three rows of each list and one of the explanation. Otherwise they get all of those
-  rows. Counting the rows, and that 80 by 24 is always enough, are only tested.
-- Every page of a table that was opened as the practice set calls for its label. That the practice
-  set is opened so, and that the label can be seen, are only tested.
+- A terminal counts as too short exactly when the summary and the choices don't fit with three rows
+  of each list and one of the explanation. Otherwise they get all of those rows. Counting the rows
+  that a text takes, and that 80 by 24 is always enough, are only tested.
+- Once the practice set is marked as such, every page asks for its "invented" label. Marking it, and
+  that the label can be seen, are only tested.
 
 ## What's only tested
 [A plain model](src/model.tests), which shares no code with the program, is compared with it on
