@@ -60,3 +60,72 @@ Each of these was seen, and could hurt a user, though it may be what's wanted.
   are read as one, as CSV has it, and C is missing with no warning.
 - **A very long name fills the comparison.** With one of 360 characters, the name is cut short and the
   traits get just one row.
+
+## 2027-01-06, at 5e3a7c4
+This review looked where the one above didn't. It found two more bugs, both minor. The code hasn't
+changed since that review, so its two are still open.
+
+### What was tried
+All of it was on the built program in a terminal, at 80 by 24 unless it says otherwise.
+- 1,800 random keys, clicks, turns of the wheel and resizes on 18 tables. The cursor and the trait
+  being asked always stayed in sight. In 522 comparison screens, the marks and the count of traits
+  that tell the two apart agreed with a new model, and a highlighted species was the one compared.
+- Each page at 13 sizes, down to one row or one column, while ruling out. Each came back to the same
+  screen, and the practice label kept its row. Scrolling reached every word of a long value, two
+  long notes and a long explanation.
+- Pasting, control keys, suspending, and overwriting the table, all in the middle of typing.
+- Tables through a link or a pipe, in UTF-16, with CR or CR LF, with cells of several lines, and with
+  26 odd measurements. Each was read, or refused with a message.
+- 200,000 species, 3,000 traits, 20,000 choices for a trait, and up to 250 values in a cell. Each
+  table opened in about a second or less, and no key took over 0.2 s.
+
+### Bugs, worst first
+**1. An answer that leaves no species gives the arrows to the traits, even once it's undone (minor).**
+
+    Species,Length [mm],Width [mm],Height [mm]
+    Explanation,Measure it.,Measure it.,Measure it.
+    Alpha,1,1,1
+    Beta,2,2,2
+
+Press Tab, so that the species have the arrows. Enter `9` for Length and `9` for Width, which leaves
+no species. Press u, which brings both back and asks Width. Press ↓, and enter `2`.
+
+- *Right:* ↓ moves to Beta, and the 2 answers Width. NOTES.md's rule 5 says that an answer that's
+  taken back leaves no trace. The 2 does answer Width if the answer that was undone is `2`.
+- *Seen:* ↓ changes the question, so the 2 is recorded for Height, and Width stays open. The ticket
+  in adc5e13 called that a fault when closing a comparison did it.
+
+**2. With two or more matches, a skipped question that would expose a wrong answer isn't named
+(minor).**
+
+    Species,Color,Form
+    Explanation,When dry.,Its shape.
+    Alpha,gray,leafy
+    Beta,gray,leafy
+    Gamma,green,crusty
+
+Press 1 for gray. The summary ends "Suggested: Form, in case an answer is wrong." Press s.
+
+- *Right:* it ends "What you skipped could help: Form." NOTES.md says that skipped questions are
+  named when only they could separate the candidates, and that the field is both groups once no open
+  question separates the matches. Form separates Gamma from the other two.
+- *Seen:* it says only "Nothing left can separate these 2 matches." Someone who holds Gamma and
+  misjudged its color is told of nothing more to check. Without Beta's row, Form is named.
+
+### For the owner to decide
+Each of these was seen, and could hurt a user, though it may be what's wanted.
+- **Two tables in one file are read as one,** with no warning. The second's top rows become species
+  called Species and Explanation, and their cells are offered as choices. If its columns are in
+  another order, its values go under the wrong traits, so that crusty is offered as a color.
+- **Choices that are numbers look like their digits.** A trait Septa with the values 3, 1 and 2 is
+  offered as `1 3  2 1  3 2`, with only the digits' style to tell which is which. A user who counts
+  three and presses 3 has answered 2.
+- **A long name hides its unit.** With `Width of the widest lobes measured about one centimetre
+  behind the growing tip [mm]`, the unit is nowhere on the main screen, which still asks for a number.
+- **The wheel moves a cursor that can't be seen.** In the practice set, three turns over the species
+  change nothing on the screen, but c then compares the fourth species, and not the first.
+- **s on an answered question drops its answer.** That's easy to do after the last answer, when the
+  cursor stays on it. The help says only that a skipped question isn't suggested.
+- **Backspace doesn't erase typing on a terminal that sends it as Ctrl-H.**
+- **Case matters for the Turkish i.** `SARI` and `sarı` are two choices, and so are `GRİ` and `gri`,
+  though README.md says that case doesn't matter.
