@@ -1,0 +1,45 @@
+// Checks that the soft hyphens in a table never change what's shown.
+import extra/term_ui as ui
+import ./look
+import ./screens { app_for, closed_up, panes, screen_after, typed }
+
+// In these tables, each ~ stands for a soft hyphen.
+const english = """
+  Species,Color of up~per sur~face
+  Explanation,Judge the col~or of the up~per sur~face in day~light when the spec~i~men is not wet.
+  Alpha,or~ange
+  Beta,gray
+  """
+
+const german = """
+  Species,Far~be,Notes
+  Explanation,Im Tages~licht.,
+  Alpha,grau~grün mit un~re~gel~mä~ßi~gen Fle~cken,Auf nähr~stoff~rei~cher Rin~de.
+  Xan~tho~par~me~lia con~sper~sa var. iso~di~a~ta agg.,gelb,
+  """
+
+fn pasted(marked: Str) -> Text { marked.replace("~", "\u{ad}") }
+
+// After each of these keys, the screen is the same with the soft hyphens as without them.
+fn expect_same_screens(marked: Str, size: (Int, Int), keys: [Str]) {
+  var app = app_for(pasted(marked)), session = ui.Session.new(size, look.theme)
+  var plain = app_for(marked.replace("~", "")), plain_session = ui.Session.new(size, look.theme)
+  for pressed in keys {
+    expect typed(edit session, edit app, pressed) == typed(edit plain_session, edit plain, pressed)
+  }
+}
+
+test "an explanation with soft hyphens keeps every word" {
+  app = app_for(pasted(english))
+  expect closed_up(screen_after(app, each("", "e")).replace("│", " "))
+    .contains("Judge the color of the upper surface in daylight when the specimen is not wet.")
+  expect screen_after(app, "")
+    .contains("Suggested: Color of upper surface. It should leave about 1.0 of 2 matches.")
+}
+
+test "names, disagreements and comparisons with soft hyphens keep every letter" {
+  expect panes(screen_after(app_for(pasted(german)), "2")).1
+    == "Xanthoparmelia conspersa var. isodiata agg. ── if one answer is wrong ── "
+      + "Alpha Farbe: graugrün mit unregelmäßigen Flecken (you said gelb)"
+  expect_same_screens(german, each((80, 24), (60, 20)), ["2", "c"])
+}
