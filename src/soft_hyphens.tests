@@ -1,7 +1,10 @@
 // Checks that the soft hyphens in a table never change what's shown.
+import random
 import extra/term_ui as ui
 import ./look
-import ./screens { app_for, closed_up, panes, screen_after, typed }
+import ./model { Sheet }
+import ./samples { spores }
+import ./screens { app_for, closed_up, down, panes, screen_after, typed }
 
 // In these tables, each ~ stands for a soft hyphen.
 const english = """
@@ -42,4 +45,19 @@ test "names, disagreements and comparisons with soft hyphens keep every letter" 
     == "Xanthoparmelia conspersa var. isodiata agg. ── if one answer is wrong ── "
       + "Alpha Farbe: graugrün mit unregelmäßigen Flecken (you said gelb)"
   expect_same_screens(german, each((80, 24), (60, 20)), ["2", "c"])
+}
+
+// They go anywhere in the file, even beside its quotes and separators.
+test "soft hyphens change no screen of any table, at any size" (seed: u64) {
+  set_time_limit(120s)
+  var rng = random.new(seed), marked = ""
+  tables: List<Text> = [english, german, spores, Sheet.random_with_measurements(edit rng).csv()]
+  for c in tables[rng.below(tables.size)].chars {
+    while rng.below(4) == 0 { marked.push('~') }
+    marked.push_char(c)
+  }
+
+  moves: List<Str> = ["1", "2", "-1", "1\r", "s", "u", "c", "e", "\x1b", "\t", down]
+  keys = List.filled_by(10, _ => moves[rng.below(moves.size)])
+  expect_same_screens(marked, (20 + rng.below(80), 12 + rng.below(30)), keys)
 }
