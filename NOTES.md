@@ -24,6 +24,7 @@
 12. Nothing that's typed changes a reply until Enter accepts it.
 13. Pressing `-` never changes a reply.
 14. Ruling out a choice is one step, and one undo brings back exactly the replies from before.
+15. A soft hyphen in the table never changes what's shown.
 
 ## Other rules
 - The field that a question should narrow is the species that match every answer. When no open
@@ -45,7 +46,7 @@
 - Choices are offered up to nine at a time, and fewer if together they are over 320 columns long.
   One that's wider than 300 is offered cut short, ending in "…", and counts as 300. It's still the
   same value, and comparing species shows it in full.
-- A choice is offered without its soft hyphens and zero-width spaces.
+- A choice is offered without its zero-width spaces.
 - The main screen needs room for its title, three rows inside each list, the summary, one row of
   the explanation, and the choices on offer with "m more choices", or the note that there are none.
   It also needs 8 columns, to put a choice beside its digit. To leave that room, the explanation
@@ -68,8 +69,8 @@
 - A species' lookalikes are all the others: matches, then near misses, then those ruled out. Within
   each, the one that the fewest traits tell apart comes first.
 - Empty rows and empty columns are ignored.
-- Invisible characters, such as a zero-width space or a soft hyphen, don't make a name or a value
-  different, and a cell that has nothing else is blank.
+- Invisible characters, such as a zero-width space, don't make a name or a value different, and a
+  cell that has nothing else is blank.
 - A table is refused, with the reason and exit code 1, if it has no traits or no species, if a name
   is missing or repeated, if a trait has no explanation, or if a row has more or fewer cells than
   the first.

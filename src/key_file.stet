@@ -49,7 +49,10 @@ type Values {
   extent: Span? = none,
 }
 
-pub fn parse(text: Str) -> Key {
+pub fn parse(saved: Str) -> Key {
+  // A soft hyphen would be drawn in a column that wrapping doesn't count, and push text over the
+  // edge.
+  text = saved.replace("\u{ad}", "")
   rows = read_rows(text, separator_of(text))
   header = rows.first() else fail Problem.no_traits
   layout = layout_of(header, rows)

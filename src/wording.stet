@@ -23,9 +23,8 @@ pub fn offer_columns(value: Str) -> Size {
   min(tui.display_width(wrappable(value)), max_choice_columns)
 }
 
-// A soft hyphen is drawn in a column that wrapping doesn't count, and so pushes text over the edge.
 // A zero-width space would let a row end between a choice and its digit.
-fn wrappable(value: Str) -> Text { value.replace("\u{ad}", "").replace("\u{200b}", "") }
+fn wrappable(value: Str) -> Text { value.replace("\u{200b}", "") }
 
 pub fn reply(key: Key, column: Size, given: Reply) -> Text {
   match given {
