@@ -5,11 +5,14 @@ const backspace = "\x7f"
 const escape = "\x1b"
 const refusal = "That isn't a number or a range."
 const heading = "── if one answer is wrong ──"
+const lengths = "Species,Spore length [µm]\nExplanation,Ripe.\nAlpha,10-15\nBeta,16-20"
 
 fn after(keys: Str) -> Text { screen_after(app_for(spores), keys) }
 
 // Returns what the screen shows as typed.
-fn typing_on(screen: Str) -> Text? { (try screen.cut_text(">\u{a0}").1).cut(' ').0 }
+fn typing_on(screen: Str) -> Text? {
+  (try screen.cut_text(">\u{a0}").1).cut_text("│").0.replace(refusal, "").trim_end()
+}
 
 test "a measured question shows what's typed, and nothing follows from it until Enter" {
   var app = app_for(spores), session = ui.Session.new((80, 16))
@@ -144,4 +147,29 @@ test "the question takes the same rows whatever is typed" (
   text = picks.map(pick => ["1", "1", ".", ",", "-", ""][pick % 6]).join("")
   columns = 4 + Int(width) % 60
   expect rows(Typing { text, is_refused }, columns).size == rows(Typing {}, columns).size
+}
+
+test "a range can be typed in any form that a cell may have" {
+  range = each("12–14", "12 - 14", "12\u{a0}–\u{2009}14 ")
+  expect panes(screen_after(app_for(lengths), "{range}\r")).1
+    == "Alpha {heading} Beta Spore length [µm]: 16-20 (you said 12-14)"
+
+  screen = screen_after(app_for(lengths), "{range}\r10-15(18)\r")
+  expect screen.contains("╭ Spore length [µm]: 10-18 ─") and panes(screen).1 == "Alpha Beta"
+}
+
+test "anything else is shown as it was typed, and refused" {
+  text = each("12 14", "12 to 14", "12x5", "1/2", "14?", "14 µm", "(8)10-15(18)")
+  var app = app_for(lengths)
+  screen = frame_after(edit app, "{text}\r").text()
+  expect typing_on(screen) == text.trim_prefix("(") and screen.contains(refusal)
+  expect app.inquiry.replies == [:open]
+}
+
+test "a letter can be erased, and isn't a command while a measurement is typed" {
+  var app = app_for(lengths), session = ui.Session.new((80, 24))
+  answered = typed(edit session, edit app, "12x5\r{backspace}{backspace}\r")
+  expect answered.contains("╭ Spore length [µm]: 12 ─")
+  expect typing_on(typed(edit session, edit app, "15surc")) == "15surc"
+  expect typed(edit session, edit app, escape) == answered
 }
