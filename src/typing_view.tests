@@ -1,3 +1,6 @@
+import random
+import ./field { Reply }
+import ./key_file
 import ./samples { colors, measured, spores }
 import ./screens { app_for, down, frame_after, offered, panes, render, screen_after, typed, up }
 
@@ -172,4 +175,48 @@ test "a letter can be erased, and isn't a command while a measurement is typed" 
   expect answered.contains("╭ Spore length [µm]: 12 ─")
   expect typing_on(typed(edit session, edit app, "15surc")) == "15surc"
   expect typed(edit session, edit app, escape) == answered
+}
+
+test "Enter records just what a cell with the same text would mean" (seed: u64) {
+  var rng = random.new(seed)
+  forms: List<Text> = ["1214", "1.5", "12-14", "1,5–20", "10-15(18)", "10(-12)"]
+  var characters = forms[rng.below(forms.size)].char_list()
+  extras = "   \u{a0}\u{3000}-–—.,()0/_+|?xsurcµ縁".char_list()
+  for _ in 0..rng.below(3) {
+    characters.insert(1 + rng.below(characters.size), extras[rng.below(extras.size)])
+  }
+
+  text = characters.map(c => "{c}").join("")
+  as_cell = key_file.parse("{lengths}\nGamma,\"{text}\"").species[2].cells[0].span() catch _ {
+    none
+  }
+
+  var app = app_for(lengths)
+  expect frame_after(edit app, "{text}\r").text().contains(refusal) == (as_cell is none)
+  expect app.inquiry.replies[0] == (as_cell.map(span => Reply.measured(span)) else Reply.open)
+}
+
+fn expect_kept_between_digits(c: Char, mods: tui.Mods = :plain) {
+  var app = app_for(lengths), session = ui.Session.new((80, 24))
+  session.send_keys("12")
+  session.send_event(:key(:char(c), mods))
+  shown = typing_on(typed(edit session, edit app, "14")) else panic("nothing is typed")
+  expect shown.char_list() is ['1', '2', _, '1', '4'] and tui.display_width(shown) == 5
+  expect typed(edit session, edit app, "\r").contains(refusal) == (c is not '.' | ',' | '-' | '–')
+}
+
+test "no character that's typed between two digits is dropped" (c: Char, has_shift: Bool) {
+  if c != 'q' {
+    expect_kept_between_digits(c, if has_shift { :shift } else { :plain })
+  }
+}
+
+test "nor is any on the keyboard, or one that can't be seen or isn't one column wide" {
+  for code in u8(' ')..=u8('~') {
+    if code != 'q' { expect_kept_between_digits(Char(code)) }
+  }
+
+  for c in "\u{ad}\u{200b}\u{200d}\u{202e}\u{2028}\u{301}\u{600}\u{fe0f}縁🇩".chars {
+    expect_kept_between_digits(c)
+  }
 }

@@ -56,7 +56,7 @@ fn Notebook.go_on_typing(edit self, typed: Str, pressed: Str) {
     @typed = none
   } else if pressed == backspace {
     @typed = typed.first_bytes(max(typed.size - 1, 0))
-  } else if "0123456789.,-".bytes.has(pressed[0]) {
+  } else if pressed[0] >= ' ' {
     @typed = "{typed}{pressed.first_bytes(20 - typed.size)}"
   }
 }
