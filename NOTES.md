@@ -25,6 +25,7 @@
 13. Pressing `-` never changes a reply.
 14. Ruling out a choice is one step, and one undo brings back exactly the replies from before.
 15. A soft hyphen in the table never changes what's shown.
+16. A character that's typed between two digits is never dropped so that they make one number.
 
 ## Other rules
 - The field that a question should narrow is the species that match every answer. When no open
@@ -83,8 +84,10 @@
 - A measured cell that has nothing but `|` is blank, as in any trait. The numbers in a cell that's in
   doubt don't count toward the trait's least and greatest.
 - A cell is shown as written, but with single spaces, like the rest of the table.
-- `-` doesn't start typing, and pasted text is ignored. Until typing starts, Backspace undoes and
-  Enter compares, as for any question.
+- Pasted text is ignored. Until typing starts, Backspace undoes and Enter compares, as for any
+  question.
+- A typed character that's invisible, isn't one column wide or would merge with its neighbor is shown
+  as □. Enter reads an invisible one, or any kind of space, as a space.
 - Typing goes on until Enter accepts it or Esc drops it, even if it has all been erased. Enter then
   says that it isn't a number or a range. That message stays until the typing changes.
 - While the user types, the footer lists just the keys that work. The terminal's own Ctrl-C, Ctrl-Z

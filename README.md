@@ -57,6 +57,7 @@ Save a spreadsheet as CSV in UTF-8, with commas, semicolons or tabs. This one is
   nothing special in a name, an explanation or a note.
 - Only a plain `?` marks a doubt, and not the full-width `？`. `n/a`, `unknown` and every other word
   are values, since a table may mean them, so a different answer counts against their species.
+- Soft hyphens, which pasted text can have unseen, are ignored.
 - A column called Notes is optional. It's shown when species are compared.
 
 [The practice set](src/invented-practice-set.csv) is a longer example.
@@ -81,8 +82,13 @@ A trait is measured if its name ends with a unit in square brackets. Units aren'
 
 To answer, type a number such as `14`, or a range such as `12-14` for several spores, and press
 Enter. It agrees with each cell that it shares a number with, ends included, so a spore of 14 fits
-Alpha, Beta and Gamma. Backspace erases, and Esc drops the typing and keeps any earlier reply. While
-you type, no other key or click does anything but quit.
+Alpha, Beta and Gamma.
+
+A digit, a point or a comma starts the typing. From then on, every printable character but q, which
+quits, is added and shown, up to 20 in all. Enter accepts a number or a range in any form that a cell
+may have, such as `12 – 14` or `10-15(18)`. Anything else, such as `12 to 14` or `14?`, stays for you
+to correct. Backspace erases, and Esc drops the typing and keeps any earlier reply. Other keys and
+clicks do nothing meanwhile.
 
 In a comparison, two ranges tell their species apart if they have no number in common. They're the
 same if both ends are equal, and otherwise partly shared.

@@ -170,7 +170,7 @@ pub fn App.drop_typing(edit self) {
 }
 
 // Returns the measurement that's typed, or none if it isn't one.
-fn App.typed_measurement(self) -> measure.Span? { measure.parse((try @typing).text) }
+fn App.typed_measurement(self) -> measure.Span? { (try @typing).measurement() }
 
 pub fn App.enter_typing(edit self) {
   // A measurement is recorded for the question that was asked. Anything else stays to be corrected.

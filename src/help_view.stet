@@ -27,10 +27,10 @@ pub fn help(edit app: App) {
         + "blank in the table never counts against a species."
     )
     ui.text(
-      "For a measurement, type a number or a range in its [unit], such as 12-14.5, then Enter. A "
-        + "comma is a decimal mark. Backspace erases, and Esc cancels."
+      "For a measurement, type a number or a range in its [unit], such as 12-14.5 or 10-15(18), "
+        + "then Enter. A comma is a decimal mark. Once you start, every character but q is typed. "
+        + "Backspace erases, and Esc cancels."
     )
-    ui.label("")
     for (pressed, meaning) in keys {
       ui.row(() => {
         ui.label(pressed, style: look.accent, width: :fixed(14))

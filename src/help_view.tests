@@ -6,6 +6,7 @@ test "help fits an ordinary terminal, and closes without changing anything" {
   screen = screen_after(practice_app(), "?")
   expect screen.contains("Start with whatever") and screen.contains("To use your own table")
   expect screen.contains("For a measurement, type a number or a range")
+  expect screen.contains("10-15(18)") and screen.contains("but q is typed")
   expect screen.contains("Rule out: a digit then answers \"not\" its choice. Esc cancels")
   expect screen_after(practice_app(), each("?1?", "?\r", "e1e")) == screen_after(practice_app(), "")
 }

@@ -140,12 +140,12 @@ fn random_mouse(edit rng: random.Rng) -> Text {
   "\x1b[<{[0, 0, 2, 32, 64, 65][rng.below(6)]};{place}{["M", "M", "m"][rng.below(3)]}"
 }
 
-test "while a measurement is typed, no other key or click does anything" (seed: u64) {
+test "while a measurement is typed, no key or click does anything else" (seed: u64) {
   set_time_limit(120s)
   var rng = random.new(seed)
   app = measured_app()
   var plain = Run(app, (80, 24)), typist = Run(app, (80, 24))
-  others = "s u x r n c e m ? \t {shift_tab} {up} {down} {page_down} \x1b[3~ \x1b[F \x1b[1;5B \x0e"
+  others = "\t {shift_tab} {up} {down} {page_down} \x1b[3~ \x1b[F \x1b[1;5B \x0e"
   for _ in 0..6 {
     move = random_move(edit rng)
     keys = if move.to_int() is none { move } else { "{move}\r" }
@@ -158,6 +158,7 @@ test "while a measurement is typed, no other key or click does anything" (seed: 
       expect typist.press(rng.choice(others.split(' ').list()) else panic("no keys")) == typing
     }
 
+    expect typist.press("suxrncem?").0.contains("1.5suxrncem?")
     expect typist.press("\x1b") == screen and typist.app == plain.app
   }
 }

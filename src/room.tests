@@ -244,7 +244,8 @@ test "at any size, typing works just when it can be seen, and never uses up the 
     (rng.below(100), 8 + rng.below(12)),
     (rng.below(24), 14 + rng.below(50)),
   ][rng.below(3)]
-  text = "1{List.filled_by(rng.below(20), _ => ["7", ".", ",", "-"][rng.below(4)]).join("")}"
+  characters = ["7", "0", ".", ",", "-", " ", "x", "(", "–"]
+  text = "1{List.filled_by(rng.below(20), _ => characters[rng.below(characters.size)]).join("")}"
   has_room = screen_at(size, edit app).contains("╭")
   expect has_room or size != (80, 24)
 

@@ -105,9 +105,9 @@ test "a hyphen does nothing new on a question with one choice, or a measured one
 
   spores = down.repeat(2)
   expect after("{spores}-") == after(spores)
-  expect after("{spores}-1\x7fs") == after("{spores}1\x7f")
+  expect after("{spores}-1\x7fs") == after("{spores}1\x7fs")
   expect after("{spores}-1\x7fs").contains("Esc\u{a0}cancel")
-  expect matches_on(after("{spores}-1\x7fs17-18\r")) == "Beta Delta Epsilon"
+  expect matches_on(after("{spores}-1\x7fs\x7f17-18\r")) == "Beta Delta Epsilon"
 }
 
 test "a choice on a later page can be ruled out" {

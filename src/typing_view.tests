@@ -89,11 +89,10 @@ test "what Enter refuses stays to be corrected, and so does the earlier answer" 
   refused = typed(edit session, edit app, "15-10\r")
   expect refused.contains(refusal) and typing_on(refused) == "15-10"
   expect refused.contains("╭ Spore length [µm]: 14 ─")
-  for keys in ["s", "u", "r", "c", "\t", up] {
-    expect typed(edit session, edit app, keys) == refused
-  }
+  for keys in ["\t", up] { expect typed(edit session, edit app, keys) == refused }
+  expect typing_on(typed(edit session, edit app, "surc")) == "15-10surc"
 
-  erased = typed(edit session, edit app, backspace.repeat(7))
+  erased = typed(edit session, edit app, backspace.repeat(11))
   expect typing_on(erased) == "" and not erased.contains(refusal)
   expect typed(edit session, edit app, escape) == answered
 
@@ -106,7 +105,8 @@ test "what Enter refuses stays to be corrected, and so does the earlier answer" 
 }
 
 test "a hyphen only adds to the typing, which stops at 20 characters" {
-  expect after("-") == after("") and typing_on(after("-,5-a 6.")) == ",5-6."
+  expect after("-") == after("") and typing_on(after("-,5-a 6.")) == ",5-a 6."
+  expect typing_on(after("1{"µ".repeat(20)}")) == "1{"µ".repeat(19)}"
   expect typing_on(after("{"1".repeat(20)}2")) == "1".repeat(20)
 }
 
@@ -147,13 +147,28 @@ test "the question takes the same rows whatever is typed" (
   width: u8,
   is_refused: Bool,
 ) {
-  text = picks.map(pick => ["1", "1", ".", ",", "-", ""][pick % 6]).join("")
+  characters = ["1", "0", ".", ",", "-", "", " ", "x", "(", "–", "縁", "\u{ad}", "\u{2028}"]
+  text = picks.map(pick => characters[pick % characters.size]).join("")
   columns = 4 + Int(width) % 60
-  expect rows(Typing { text, is_refused }, columns).size == rows(Typing {}, columns).size
+  var shown = rows(Typing { text, is_refused }, columns)
+  expect shown.size == rows(Typing {}, columns).size
+  for edit row in shown {
+    tui.trim_row_end(edit row)
+    expect tui.row_width(row) <= columns
+  }
+}
+
+test "less typing never takes more rows" {
+  for columns in 4..60 {
+    for count in 0..=20 {
+      refused = Typing { text: "1".repeat(count), is_refused: true }
+      expect rows(refused, columns).size == rows(Typing {}, columns).size
+    }
+  }
 }
 
 test "a range can be typed in any form that a cell may have" {
-  range = each("12–14", "12 - 14", "12\u{a0}–\u{2009}14 ")
+  range = each("12–14", "12 - 14", "12\u{a0}–\u{2009}14 ", "12\u{200b}-14")
   expect panes(screen_after(app_for(lengths), "{range}\r")).1
     == "Alpha {heading} Beta Spore length [µm]: 16-20 (you said 12-14)"
 
