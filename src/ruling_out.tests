@@ -2,7 +2,7 @@
 import extra/term_ui as ui
 import ./look
 import ./samples { colors }
-import ./screens { app_for, closed_up, down, offered, panes, typed, up }
+import ./screens { app_for, closed_up, down, offered, panes, summary_on, typed, up }
 
 const escape = "\x1b"
 const heading = "── if one answer is wrong ──"
@@ -119,7 +119,15 @@ test "a choice on a later page can be ruled out" {
   screen = after("{keys}2", text)
   expect title_on(screen) == "Color: not c11" and screen.contains("10 matches, 1 near miss")
   expect panes(screen).1.ends_with("{heading} S11 Color: c11 (you said not c11)")
-  expect screen.contains("Nothing left can separate these 10 matches.")
+  expect summary_on(screen) == "A plain answer to Color could separate these 10 matches."
+}
+
+test "the summary says when a plain answer to that question could still separate the matches" {
+  text = "Species,Color\nExplanation,When dry.\nAlpha,orange\nBeta,gray\nGamma,green"
+  expect summary_on(after("-1", text)) == "A plain answer to Color could separate these 2 matches."
+  expect matches_on(after("-12", text)) == "Beta"
+  expect summary_on(after("-1", text.replace("green", "orange|gray")))
+    == "Nothing left can separate these 2 matches."
 }
 
 // The specimen is a yellow, leafy Alpha, so only "crusty" is wrong.

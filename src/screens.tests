@@ -61,3 +61,9 @@ pub fn offered(screen: Str) -> Text {
   rest = screen.cut_text("│ 1\u{a0}").1 else return ""
   closed_up("1 {rest.cut_text("╰").0.replace("│", " ").replace("\u{a0}", " ")}")
 }
+
+// Returns the summary, on one line. It's between the lists and the question.
+pub fn summary_on(screen: Str) -> Text {
+  rest = screen.cut_text("╯\n").1 else return ""
+  closed_up(rest.cut_text("╭").0)
+}

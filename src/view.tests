@@ -1,7 +1,8 @@
 import random
 import ./model { Sheet }
 import ./screens {
-  app_for, closed_up, down, frame_after, offered, panes, practice_app, render, screen_after, up,
+  app_for, closed_up, down, frame_after, offered, panes, practice_app, render, screen_after,
+  summary_on, up,
 }
 
 const small = """
@@ -59,6 +60,28 @@ test "a skip moves on and rules nothing out" {
   expect screen.contains("skipped")
     and screen.contains("Suggested: Form")
     and screen.contains("4 matches")
+}
+
+test "a skipped question that would expose a wrong answer is named, unless another does more" {
+  twins = app_for("""
+    Species,Color,Form
+    Explanation,When dry.,Its shape.
+    Alpha,gray,leafy
+    Beta,gray,leafy
+    Gamma,green,crusty
+    """)
+  expect summary_on(screen_after(twins, "1s"))
+    == "Nothing left can separate these 2 matches. What you skipped could help: Form."
+
+  with_base = app_for("""
+    Species,Color,Form,Base
+    Explanation,When dry.,Its shape.,What it was on.
+    Alpha,gray,leafy,bark
+    Beta,gray,leafy,rock
+    Gamma,green,crusty,bark
+    """)
+  expect summary_on(screen_after(with_base, "1ss"))
+    == "Nothing left can separate these 2 matches. What you skipped could help: Base."
 }
 
 test "an answer can be taken back by undo, by clearing it or by starting over" {
