@@ -232,6 +232,30 @@ pub fn Sheet.suggestion(self, said: [Said]) -> Size? {
   @best_question(said, @rows_missing(said, 0)) else @best_question(said, @remaining(said))
 }
 
+// Returns the skipped questions that separate the matches, or else all the species that remain.
+pub fn Sheet.helpful_skips(self, said: [Said]) -> List<Size> {
+  for rows in [@rows_missing(said, 0), @remaining(said)] {
+    if rows.size < 2 { continue }
+    helpful =
+      up_to(said.size).filter(column => said[column] is :skipped and @separates(rows, column))
+    if not helpful.is_empty() { return helpful }
+  }
+
+  []
+}
+
+// Returns the first question with a "not" that has another choice which only some matches agree
+// with.
+pub fn Sheet.helpful_not(self, said: [Said]) -> Size? {
+  found = @rows_missing(said, 0)
+  up_to(said.size).find_where(column => {
+    :anything_but(value) = said[column] else return false
+    @choices(column).any(
+      other => other != value and 0 < found.count(row => @agrees(row, column, other)) < found.size
+    )
+  })
+}
+
 pub fn Sheet.lookalikes(self, said: [Said], row: Size) -> List<Size> {
   up_to(@species.size)
     .filter(other => other != row)

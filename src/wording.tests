@@ -99,7 +99,14 @@ fn reply_at_random(edit rng: random.Rng, sheet: Sheet) -> (Inquiry, List<Said>) 
 }
 
 test "after any replies, the summary says what a plain model would" (seed: u64) {
+  set_time_limit(120s)
   var rng = random.new(seed)
+
+  // Few tables end with several matches and a question that could still help, so it tries many.
+  for _ in 0..10 { expect_summary_agrees(edit rng) }
+}
+
+fn expect_summary_agrees(edit rng: random.Rng) {
   sheet = Sheet.random_with_measurements(edit rng)
   (inquiry, said) = reply_at_random(edit rng, sheet)
   text = summary(inquiry)
@@ -117,14 +124,26 @@ test "after any replies, the summary says what a plain model would" (seed: u64) 
       near => text.ends_with("about {near.to_fixed(1)} of {found.size} matches.")
     )
   } else {
+    helpful_not = sheet.helpful_not(said)
     expect text.starts_with(match found {
       [] => "No species matches every answer."
       [row] => "One match: {sheet.species[row]}."
+      _ if helpful_not is some(column) =>
+        "A plain answer to {sheet.traits[column]} could separate these {found.size} matches."
       else => "Nothing left can separate these {found.size} matches."
     })
 
     expect text.contains("Nothing left can separate")
-      == (found.size > 1 or (suggested is none and sheet.remaining(said).size > 1))
+      == if found.size > 1 {
+        helpful_not is none
+      } else {
+        suggested is none and sheet.remaining(said).size > 1
+      }
+
+    skips = sheet.helpful_skips(said).map(column => sheet.traits[column])
+    more = if skips.size > 3 { " and {skips.size - 3} more" } else { "" }
+    named = text.cut_text("What you skipped could help: ").1 else ""
+    expect named.cut('.').0 == "{skips.first_items(3).join(", ")}{more}"
   }
 }
 
