@@ -1,10 +1,7 @@
 # Notes
 
 ## Open questions
-- Should "not orange" count against a species that varies, such as `orange|yellow`? The ticket says
-  that it counts against every species listed as orange. But it's a true answer for a yellow
-  specimen, and one wrong answer would then lose the right lichen, against rule 1. So it counts only
-  against a species that's listed as orange and nothing else.
+None.
 
 ## Rules that must always hold
 1. One wrong answer never loses the right lichen.
@@ -26,6 +23,9 @@
 14. Ruling out a choice is one step, and one undo brings back exactly the replies from before.
 15. A soft hyphen in the table never changes what's shown.
 16. A character that's typed between two digits is never dropped so that they make one number.
+17. When only a question that was skipped, or answered with a "not", could separate the matches, the
+    key says so.
+18. A "not" counts only against a species that has that value and no other.
 
 ## Other rules
 - The field that a question should narrow is the species that match every answer. When no open
@@ -60,9 +60,11 @@
   size.
 - A near miss that's taller than its pane has its name, its values and the answer each cut short.
   Comparing it shows them in full.
-- A skipped question isn't suggested again, but it can still be answered. When only skipped
-  questions could separate the candidates, the key names up to three of them.
-- The summary cuts a name short at 60 columns, or at 30 in its list of skipped questions.
+- A skipped question isn't suggested again, but it can still be answered. When no open question can
+  separate the matches, the key names up to three skipped ones that can. If there are none, it names
+  those that can separate the matches and near misses together.
+- The summary cuts a name short at 60 columns, or at 30 for a question that was skipped or that could
+  use a plain answer.
 - A question counts as separating a species from one that leaves it blank, if some answer would
   count against the first. For a measured trait that's any answer that could be typed, so only a
   cell of 0-9999.99 is as good as a blank.
@@ -100,5 +102,5 @@
   "not" doesn't switch to ruling out again.
 - A key that stays on the question isn't a move. So Tab, the arrows among the species, ↑ on the
   first trait and n on the suggested one all leave it switched on. So does the Esc that closes a page.
-- A question that's answered with a "not" isn't suggested again, or named as one that could help,
-  even if its other choices could separate the candidates.
+- A question that's answered with a "not" isn't suggested again. If a plain answer to several such
+  questions could separate the matches, the summary names the first in the table.

@@ -38,7 +38,8 @@ blank.
 
 It's one answer like any other. It replaces the question's earlier reply, even another "not", and u
 takes it back. The question then counts as answered, and suggestions assume ordinary answers to the
-rest.
+rest. If none of those can separate the matches, but one of this question's other choices would, the
+summary says "A plain answer to Color could separate these 2 matches."
 
 ## Your own table
 Save a spreadsheet as CSV in UTF-8, with commas, semicolons or tabs. This one is invented too:

@@ -1,7 +1,7 @@
 // Chooses the question to suggest.
 import ./coverage
 import ./field { Field, Reply, is_rising }
-import ./key { Key, allows }
+import ./key { Cell, Key, Trait, allows }
 import ./measure { Span, any_number, share_a_number }
 
 part proofs/measured_score, proofs/score
@@ -203,6 +203,101 @@ pub fn separating(key: Key, replies: [Reply], rows: [Size], reply: Reply) -> Lis
   }
 
   columns
+}
+
+// Returns the skipped questions that can separate the matches, or if there are none, both groups
+// together.
+pub fn useful_skips(key: Key, replies: [Reply], field: Field) -> List<Size> {
+  require replies.size == key.traits.size
+  require field.rows().all(row => row < key.species.size)
+
+  spec any_for_matches = any column in 0..replies.size {
+    replies[column] is :skipped and can_separate(key, field.matches, column)
+  }
+
+  claim every column in 0..replies.size {
+    result.has(column)
+      == (replies[column] is :skipped
+        and if any_for_matches {
+          can_separate(key, field.matches, column)
+        } else {
+          can_separate(key, field.rows(), column)
+        })
+  }
+
+  for_matches = separating(key, replies, field.matches, :skipped)
+  if for_matches.is_empty() {
+    separating(key, replies, field.rows(), :skipped)
+  } else {
+    for_matches
+  }
+}
+
+// This trait was answered with a "not", and one of its other choices would count against one of
+// these species and not against another.
+spec fn is_worth_answering_plainly(key: Key, replies: [Reply], rows: [Size], column: Int) -> Bool {
+  0 <= column < min(replies.size, key.traits.size)
+    and replies[column] is :excluded(excluded)
+    and others_can_separate(key, rows, column, excluded)
+}
+
+spec fn others_can_separate(key: Key, rows: [Size], column: Int, excluded: Int) -> Bool {
+  0 <= column < key.traits.size and any choice in 0..key.traits[column].choices.size {
+    choice != excluded
+      and (any row in rows { accepts(key, row, column, choice) })
+      and (any row in rows { not accepts(key, row, column, choice) })
+  }
+}
+
+// Returns the first question whose "not" leaves a plain answer that can separate these species.
+pub fn first_to_answer_plainly(key: Key, replies: [Reply], rows: [Size]) -> Size? {
+  require replies.size == key.traits.size, rows.all(row => row < key.species.size)
+
+  claim if result is some(column) { is_worth_answering_plainly(key, replies, rows, column) }
+  claim every column in 0..(result else replies.size) {
+    not is_worth_answering_plainly(key, replies, rows, column)
+  }
+
+  for column, reply in replies {
+    if reply is :excluded(choice) and others_separate(key, rows, column, choice) { return column }
+  }
+
+  none
+}
+
+fn others_separate(key: Key, rows: [Size], column: Size, excluded: Size) -> Bool {
+  require column < key.traits.size, rows.all(row => row < key.species.size)
+  claim result == others_can_separate(key, rows, column, excluded)
+
+  if rows.is_empty() { return false }
+  first = key.species[rows[0]].cells[column]
+  for row in rows {
+    cell = key.species[row].cells[column]
+    if differ_apart_from(key.traits[column], first, cell, excluded) { return true }
+  }
+
+  false
+}
+
+fn differ_apart_from(owner: Trait, a: Cell, b: Cell, excluded: Size) -> Bool {
+  proved require a.belongs_to(owner), b.belongs_to(owner)
+  claim result == any choice in 0..owner.choices.size {
+    choice != excluded and allows(a, choice) != allows(b, choice)
+  }
+
+  if a == b { return false }
+
+  // Many cells may differ in just the excluded choice, so they mustn't each take a pass over all.
+  if a is :listed(in_a) and b is :listed(in_b) {
+    return in_a.any(choice => choice != excluded and not allows(b, choice))
+      or in_b.any(choice => choice != excluded and not allows(a, choice))
+  }
+
+  for choice in 0..owner.choices.size {
+    if choice != excluded and allows(a, choice) != allows(b, choice) { return true }
+  }
+
+  false
 }
 
 fn separates(key: Key, rows: [Size], column: Size) -> Bool {

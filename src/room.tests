@@ -214,6 +214,27 @@ test "80 by 24 has room for the longest summary and the tallest choices together
   }
 }
 
+test "80 by 24 has room for them when the summary also asks for a plain answer" {
+  set_time_limit(120s)
+  more = "x".repeat(200)
+  word = "x".repeat(each(16, 34, 36, 75, 1000))
+  var text = "Species,K{more},C{more},P{more},UV{more},Rim{more},Form{more}"
+  text.add("\nExplanation{",Look.".repeat(6)}\nS,a,a,a,a,A{word},leafy\nT,b,b,b,b,A{word},shrubby")
+  for number in 0..10 { text.add("\nN{number},a,a,a,a,{number}{word},crusty") }
+
+  var app = app_for(text)
+  for column in 0..4 {
+    _ = screen_at((80, 24), edit app, "{home}{down.repeat(column)}s")
+  }
+
+  screen = screen_at((80, 24), edit app, "{end}-3")
+  for part in ["A plain answer to Form", "and 1 more.", "Suggested: Rim"] {
+    expect squeezed(screen).contains(squeezed(part))
+  }
+
+  expect rows_in(screen).0 >= 3
+}
+
 test "while the terminal is too small, nothing works but quitting" (picks: [u8; 16]) {
   set_time_limit(120s)
   var app = practice_app(), session = ui.Session.new((80, 24), look.theme)

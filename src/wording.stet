@@ -10,7 +10,7 @@ const max_named = 3
 
 // So would long names. In the summary, these are the most columns that one may take.
 const max_name_columns = 60
-const max_skipped_name_columns = 30
+const max_hinted_name_columns = 30
 
 // A choice that's wider than this is offered cut short.
 const max_choice_columns = 300
@@ -85,12 +85,20 @@ pub fn summary(inquiry: Inquiry) -> Text {
 
 fn shortened(name: Str, columns: Size = max_name_columns) -> Text { tui.truncate(name, columns) }
 
+fn hinted_name(key: Key, column: Size) -> Text {
+  shortened(key.traits[column].name, max_hinted_name_columns)
+}
+
 // For when no open question can separate the matches.
 fn verdict(inquiry: Inquiry) -> Text {
-  match inquiry.field.matches {
+  key = inquiry.key.value
+  found = inquiry.field.matches
+  match found {
     [] => "No species matches every answer."
-    [row] => "One match: {shortened(inquiry.key.species[row].name)}."
-    else => "Nothing left can separate these {matches(inquiry.field.matches.size)}."
+    [row] => "One match: {shortened(key.species[row].name)}."
+    _ if advice.first_to_answer_plainly(key, inquiry.replies, found) is some(column) =>
+      "A plain answer to {hinted_name(key, column)} could separate these {matches(found.size)}."
+    else => "Nothing left can separate these {matches(found.size)}."
   }
 }
 
@@ -109,13 +117,10 @@ fn dead_end(inquiry: Inquiry) -> Text {
 
 fn skipped_hint(inquiry: Inquiry) -> Text {
   key = inquiry.key.value
-  rows = if inquiry.field.matches.size > 1 { inquiry.field.matches } else { inquiry.field.rows() }
-  useful = advice.separating(key, inquiry.replies, rows, :skipped)
+  useful = advice.useful_skips(key, inquiry.replies, inquiry.field)
   if useful.is_empty() { return "" }
 
-  var names = useful.first_items(max_named)
-    .map(column => shortened(key.traits[column].name, max_skipped_name_columns))
-    .join(", ")
+  var names = useful.first_items(max_named).map(column => hinted_name(key, column)).join(", ")
   if useful.size > max_named { names.add(" and {useful.size - max_named} more") }
   " What you skipped could help: {names}."
 }

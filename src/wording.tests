@@ -52,6 +52,24 @@ test "a skipped question is mentioned only if it could help" {
     == "Nothing left can separate these 2 matches. What you skipped could help: trait 1."
 }
 
+test "the first \"not\" that could be made plain is named, and the rest follows as usual" {
+  expect summary_of(["b b b a a", "ab c c b a", "b a b a b"], "AAAs.")
+    == "A plain answer to trait 1 could separate these 2 matches. What you skipped could help: "
+      + "trait 3. Suggested: trait 4, in case an answer is wrong."
+}
+
+test "a blank differs from a cell only if that lacks one of the other choices" {
+  expect summary_of(["-", "ab"], "A") == "A plain answer to trait 0 could separate these 2 matches."
+  expect summary_of(["-", "bc"], "A") == "Nothing left can separate these 2 matches."
+}
+
+test "the question that could use a plain answer is cut short at 30 columns" {
+  (name, shown) = each(("x".repeat(30), "x".repeat(30)), ("x".repeat(31), "{"x".repeat(29)}…"))
+  var inquiry = opened("Species,{name}\nExplanation,Look.\nA,a\nB,b\nC,c")
+  inquiry.reply(0, :excluded(0))
+  expect summary(inquiry) == "A plain answer to {shown} could separate these 2 matches."
+}
+
 test "a long list of skipped questions is cut short" {
   expect summary_of(["a a a a a", "b b b b b"], "sssss").ends_with("trait 1, trait 2 and 2 more.")
 }

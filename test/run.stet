@@ -56,12 +56,13 @@ fn large_table() -> Text {
 }
 
 // 20,000 species, of which half each have their own value for 100 traits. The others are alike, and
-// all have `cell` for those. Part tells the halves apart.
-fn half_alike_table(cell: Str) -> Text {
+// all have `cell` for those, but for the first. Part tells the halves apart.
+fn half_alike_table(cell: Str, first_cell: Str) -> Text {
   var text = "Species,Part"
   for column in 0..100 { text.add(",Trait {column}") }
   text.add("\nExplanation{",Look closely.".repeat(101)}")
-  for row in 0..10_000 { text.add("\nA{row},alike{",{cell}".repeat(100)}") }
+  text.add("\nA0,alike{",{first_cell}".repeat(100)}")
+  for row in 1..10_000 { text.add("\nA{row},alike{",{cell}".repeat(100)}") }
   for row in 0..10_000 { text.add("\nV{row},varied{",{row}".repeat(100)}") }
   text
 }
@@ -120,10 +121,19 @@ fn main() {
 
   // Finding that a trait can't separate the species mustn't take a pass for each of its values.
   for cell in ["a", "a|b", ""] {
-    io.save("half.csv", half_alike_table(cell))
+    io.save("half.csv", half_alike_table(cell, first_cell: cell))
     play("{program} half.csv", [
       ("", "20,000 matches"),
       ("\x1b[H1", "Nothing left can separate these 10,000 matches."),
     ])
   }
+
+  // Nor must finding that a plain answer can't, when they differ only in the choice that's ruled
+  // out.
+  io.save("half.csv", half_alike_table("b", first_cell: "a|b"))
+  play("{program} half.csv", [
+    ("", "20,000 matches"),
+    ("\x1b[H1{"-1".repeat(100)}\x1b[F", "Trait 99: not a"),
+    ("", "Nothing left can separate these 10,000 matches."),
+  ])
 }
