@@ -23,3 +23,44 @@ test "the traits keep the arrows if the user moved through them meanwhile" {
   expect typed(edit session, edit app, "\t9\r9\r{up}u").contains("╭ Width [mm] ─")
   expect typed(edit session, edit app, down).contains("╭ Height [mm] ─")
 }
+
+// Columns and rows count from 1. The traits are on rows 3 to 5.
+fn click(column: Int, row: Int) -> Text { "\x1b[<0;{column};{row}M\x1b[<0;{column};{row}m" }
+
+test "however species come back, the arrows go to the list that the user last chose" {
+  set_time_limit(120s)
+  had_arrows = each(true, false)
+  (meanwhile, chooses_traits) = each(
+    ("", false),
+    ("\t", false),
+    ("nee??", false),
+    ("8\r", false),
+    ("1{up}{click(5, 3)}\x1b", false),
+    (click(50, 3), false),
+    (click(5, 9), false),
+    ("{up}{down}", true),
+    ("\x1b[<64;5;4M", true),  // a turn of the wheel
+    (click(5, 3), true),
+    (click(5, 4), true),
+  )
+
+  var app = app_for(sizes), session = ui.Session.new((80, 24), look.theme)
+  _ = typed(edit session, edit app, if had_arrows { "\t9\r9\r" } else { "9\r9\r" })
+  expect typed(edit session, edit app, meanwhile).contains("0 matches, 0 near misses")
+  for size in [each((80, 24), (40, 8)), (80, 24)] {
+    session.resize(size)
+    _ = typed(edit session, edit app, "")
+  }
+
+  expect session.focused_name() == "traits"
+  expect typed(edit session, edit app, each("u", "x", "s", "r", "2\r")).contains("Beta")
+  expect session.focused_name()
+    == if had_arrows and not chooses_traits { "species" } else { "traits" }
+}
+
+test "an undo that goes to another question, and leaves no species, isn't a move by the user" {
+  var app = app_for(sizes), session = ui.Session.new((80, 24), look.theme)
+  expect typed(edit session, edit app, "\t9\r9\rru").contains("╭ Length [mm]: 9 ─")
+  _ = typed(edit session, edit app, "u")
+  expect session.focused_name() == "species"
+}

@@ -64,6 +64,9 @@ fn Notebook.go_on_typing(edit self, typed: Str, pressed: Str) {
 // A digit means whatever the screen showed beside it.
 fn Notebook.press(edit self, pressed: Str, screen: Str) {
   asked = @column
+
+  // With no species left, there's only one list.
+  has_species = not @sheet.remaining(@said).is_empty()
   if @typed is some(typed) {
     @go_on_typing(typed, pressed)
   } else if @can_measure() and pressed != "-" and "0123456789.,-".bytes.has(pressed[0]) {
@@ -87,12 +90,11 @@ fn Notebook.press(edit self, pressed: Str, screen: Str) {
     @move_on()
   } else if pressed == "n" {
     @move_on()
-  } else if pressed == "\t" {
+  } else if pressed == "\t" and has_species {
     @is_on_species = not @is_on_species
-  } else if pressed == up and not @is_on_species {
-    @column = max(@column - 1, 0)
-  } else if pressed == down and not @is_on_species {
-    @column = min(@column + 1, @said.size - 1)
+  } else if (pressed == up or pressed == down) and not (@is_on_species and has_species) {
+    @column = if pressed == up { max(@column - 1, 0) } else { min(@column + 1, @said.size - 1) }
+    if @column != asked { @is_on_species = false }
   }
 
   if @column != asked
@@ -101,9 +103,6 @@ fn Notebook.press(edit self, pressed: Str, screen: Str) {
       or pressed == delete {
     @is_ruling_out = false
   }
-
-  // With no species left, there's only one list.
-  if @sheet.remaining(@said).is_empty() { @is_on_species = false }
 }
 
 fn shown_beside(screen: Str, pressed: Str) -> Text? {
