@@ -43,6 +43,9 @@ None.
 - Undo returns to the question that it takes back, or to the first trait if it undoes starting over.
 - After a comparison, an explanation, the help or a terminal that was too small, the arrows belong
   to the list that had them, with its cursor where it was. A page doesn't scroll either list.
+- While no species remain, the arrows work on the traits. When species come back, they get the arrows
+  again if they had them, unless the user has moved through the traits, by a key or the wheel, or
+  clicked one. ↑ on the first trait isn't a move, and nor is an undo that returns to its question.
 - The list of species goes back to its top whenever a reply is given or taken back.
 - Choices are offered up to nine at a time, and fewer if together they are over 320 columns long.
   One that's wider than 300 is offered cut short, ending in "…", and counts as 300. It's still the

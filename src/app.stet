@@ -31,7 +31,7 @@ pub type App {
   pub readonly typing: Typing? = none,       // a measurement that isn't entered yet
   pub readonly is_ruling_out: Bool = false,  // whether a digit answers "not" its choice
   pub species_cursor: Size = 0,              // a position in the field's rows
-  pub is_on_species: Bool = false,           // whether that list has the arrows
+  pub is_on_species: Bool = false,           // whether that list has the arrows, unless empty
 }
   claim @column < @inquiry.key.traits.size
   claim @first_choice == 0 or @first_choice < @inquiry.key.traits[@column].choices.size

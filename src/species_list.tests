@@ -34,7 +34,7 @@ test "however species come back, the arrows go to the list that the user last ch
     ("", false),
     ("\t", false),
     ("nee??", false),
-    ("8\r", false),
+    ("8\ru", false),
     ("1{up}{click(5, 3)}\x1b", false),
     (click(50, 3), false),
     (click(5, 9), false),

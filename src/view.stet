@@ -112,13 +112,14 @@ fn too_small() {
 // A list that isn't drawn forgets how far it was scrolled, so these are always drawn, with no
 // height while something else is shown. `rows` is the room inside each when they're shown.
 fn lists(edit app: App, rows: Size, is_shown: Bool) {
-  // Hidden lists give up the focus, so it's handed back when they reappear. Locked ones lack it
-  // too.
-  if ui.has_changed("lists shown", "{is_shown}") {
+  // A list that's hidden or empty gives up the focus, so it's handed back when that reappears.
+  // Locked ones lack it too.
+  has_species = app.inquiry.field.matches.size + app.inquiry.field.near_misses.size > 0
+  if ui.has_changed("lists shown", "{is_shown} {has_species}") {
     if is_shown {
-      ui.focus(if app.is_on_species { "species" } else { "traits" })
+      ui.focus(if app.is_on_species and has_species { "species" } else { "traits" })
     }
-  } else if is_shown and app.typing is none {
+  } else if is_shown and has_species and app.typing is none {
     app.is_on_species = ui.has_focus("species")
   }
 
@@ -151,8 +152,17 @@ fn below_lists(edit app: App, layout: Layout) {
 
 fn traits(edit app: App, takes_focus: Bool) {
   count = app.inquiry.replies.size
-  selected =
-    ui.list("traits", count, app.column, takes_focus, column => trait_line(app.inquiry, column))
+  var is_clicked = false
+  selected = ui.list("traits", count, app.column, takes_focus, column => {
+    trait_line(app.inquiry, column)
+    ui.on_event(event => {
+      if event is :mouse(mouse) and mouse.act is :press(:left) { is_clicked = true }
+      false  // The list needs the click too.
+    })
+  })
+
+  // With no species the traits have the focus anyway, so it can't show that the user chose them.
+  if is_clicked or selected != app.column { app.is_on_species = false }
   app.ask(selected)
 }
 
