@@ -3,6 +3,9 @@ import extra/term_ui as ui
 import ./look
 import ./screens { app_for, down, frame_after, panes, screen_after, typed, up }
 
+const end = "\x1b[F"
+const heading = "── if one answer is wrong ──"
+
 const sizes = """
   Species,Length [mm],Width [mm],Height [mm]
   Explanation,Measure it.,Measure it.,Measure it.
@@ -63,4 +66,19 @@ test "an undo that goes to another question, and leaves no species, isn't a move
   expect typed(edit session, edit app, "\t9\r9\rru").contains("╭ Length [mm]: 9 ─")
   _ = typed(edit session, edit app, "u")
   expect session.focused_name() == "species"
+}
+
+// The species S1 to S10 measure 1 to 10. `more` is added to the trait's name.
+fn ten_lengths(more: Str = "") -> Text {
+  var text = "Species,Length{more} [mm]\nExplanation,Measure it."
+  for number in 1..=10 { text.add("\nS{number},{number}") }
+  text
+}
+
+test "with no matches, an answer or an undo brings the heading back into sight" {
+  var app = app_for(ten_lengths()), session = ui.Session.new((80, 24), look.theme)
+  expect panes(typed(edit session, edit app, "99\r\t{end}98\r")).1
+    .starts_with("{heading} S1 Length [mm]: 1 (you said 98)")
+  expect panes(typed(edit session, edit app, "{end}u")).1
+    .starts_with("{heading} S1 Length [mm]: 1 (you said 99)")
 }
