@@ -1,4 +1,5 @@
 // Checks what happens to the list of species when the replies change.
+import random
 import extra/term_ui as ui
 import ./look
 import ./screens { app_for, down, frame_after, panes, screen_after, typed, up }
@@ -81,4 +82,32 @@ test "with no matches, an answer or an undo brings the heading back into sight" 
     .starts_with("{heading} S1 Length [mm]: 1 (you said 98)")
   expect panes(typed(edit session, edit app, "{end}u")).1
     .starts_with("{heading} S1 Length [mm]: 1 (you said 99)")
+}
+
+// Some lists have just three rows, and some near misses are as tall as their list, or taller.
+test "whenever a reply is given or taken back, the list starts at its very top" (seed: u64) {
+  set_time_limit(120s)
+  var rng = random.new(seed)
+  var app = app_for(ten_lengths(" of it".repeat(rng.below(3) * rng.below(20))))
+  var session = ui.Session.new((80, [13, 14, 15, 16, 17, 24][rng.below(6)]), look.theme)
+  _ = typed(edit session, edit app, "99\r")
+  for _ in 0..8 {
+    _ = typed(
+      edit session,
+      edit app,
+      ["\t", "\t{end}\t", "{end}\t{end}", "\t{end}ee"][rng.below(4)],
+    )
+    before = copy app.inquiry.replies
+    keys = ["99\r", "99\r", "98\r", "1\r", "u", "u", "s", "x", "r"][rng.below(9)]
+    shown = panes(typed(edit session, edit app, keys)).1
+    if keys == "u" and app.inquiry.replies == before { continue }
+
+    if app.inquiry.field.matches.is_empty() {
+      expect shown.starts_with("{heading} S1 Length") and shown.contains("(you said 9")
+    } else {
+      expect shown.starts_with("S1 ")
+    }
+
+    expect panes(typed(edit session, edit app, "??")).1 == shown
+  }
 }
