@@ -46,7 +46,9 @@ None.
 - While no species remain, the arrows work on the traits. When species come back, they get the arrows
   again if they had them, unless the user has moved through the traits, by a key or the wheel, or
   clicked one. ↑ on the first trait isn't a move, and nor is an undo that returns to its question.
-- The list of species goes back to its top whenever a reply is given or taken back.
+- The list of species goes back to its very top whenever a reply is given or taken back, with "if one
+  answer is wrong" if that comes first. The first near miss is cut short if that's needed to leave
+  the heading its row, until the user moves through the species.
 - Choices are offered up to nine at a time, and fewer if together they are over 320 columns long.
   One that's wider than 300 is offered cut short, ending in "…", and counts as 300. It's still the
   same value, and comparing species shows it in full.

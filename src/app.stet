@@ -21,6 +21,9 @@ pub data Comparison { row: Size, others: List<Size>, at: Size = 0 } where at < o
 
 pub type Screen = key | comparison(Comparison) | explanation | help
 
+// A reply or an undo sends the list of species to its top, where it stays until the user moves it.
+pub type Scroll = going_to_top | at_top | moved
+
 pub type App {
   pub readonly source: Source,
   pub readonly inquiry: Inquiry,
@@ -32,6 +35,7 @@ pub type App {
   pub readonly is_ruling_out: Bool = false,  // whether a digit answers "not" its choice
   pub species_cursor: Size = 0,              // a position in the field's rows
   pub is_on_species: Bool = false,           // whether that list has the arrows, unless empty
+  pub species_scroll: Scroll = :at_top,
 }
   claim @column < @inquiry.key.traits.size
   claim @first_choice == 0 or @first_choice < @inquiry.key.traits[@column].choices.size
@@ -281,5 +285,6 @@ fn App.change_to(edit self, take inquiry: Inquiry) {
   @summary = wording.summary(inquiry)
   @inquiry = inquiry
   @species_cursor = 0
+  @species_scroll = :going_to_top
   @is_ruling_out = false
 }

@@ -111,3 +111,21 @@ test "whenever a reply is given or taken back, the list starts at its very top" 
     expect panes(typed(edit session, edit app, "??")).1 == shown
   }
 }
+
+test "a near miss that's cut short to make room for the heading is whole once the cursor moves" {
+  var app = app_for(ten_lengths(" of a ripe spore in water"))
+  var session = ui.Session.new((80, 13), look.theme)
+  expect panes(typed(edit session, edit app, "\t99\r")).1
+    == "{heading} S1 Length of a ripe spore … (you said 99)"
+  expect panes(typed(edit session, edit app, up)).1
+    == "S1 Length of a ripe spore in water [mm]: 1 (you said 99)"
+}
+
+test "the heading is in sight even if the answer's summary made the terminal too small" {
+  var app = app_for(ten_lengths()), session = ui.Session.new((76, 12), look.theme)
+  expect typed(edit session, edit app, "\t{end}99\r").contains("too small")
+  session.resize((80, each(12, 24)))
+  expect panes(typed(edit session, edit app, "")).1.starts_with("{heading} S1 Length [mm]: 1 (you")
+  _ = typed(edit session, edit app, down)
+  expect app.species_cursor == 1
+}

@@ -192,8 +192,19 @@ fn species(edit app: App, pane: Pane, takes_focus: Bool) {
   }
 
   before = app.species_cursor + if app.species_cursor >= heading { 1 } else { 0 }
-  after =
-    ui.list("species", count, before, takes_focus, item => species_line(app.inquiry, item, pane))
+  starts_with_heading = heading == 0 and app.species_scroll is not :moved and pane.rows > 0
+  after = ui.list("species", count, before, takes_focus, item => {
+    // The cursor's entry is kept in sight, and mustn't push the heading out.
+    rows = if starts_with_heading and item == 1 { pane.rows - 1 } else { pane.rows }
+    species_line(app.inquiry, item, Pane { ..pane, rows })
+  })
+
+  if app.species_scroll is :going_to_top {
+    ui.scroll_to("species", 0)
+    app.species_scroll = :at_top
+  } else if after != before {
+    app.species_scroll = :moved
+  }
 
   // The cursor steps over the heading.
   is_past_heading = after > heading or (after == heading and before > heading and heading > 0)
@@ -216,13 +227,21 @@ fn species_line(inquiry: Inquiry, item: Size, pane: Pane) {
 fn near_miss(inquiry: Inquiry, miss: NearMiss, pane: Pane) {
   name = inquiry.key.species[miss.row].name
   whole = wording.disagreement(inquiry, miss)
-  if pane.rows_for(1, name) + pane.rows_for(3, whole) <= pane.rows or pane.rows < 3 {
+  if pane.rows_for(1, name) + pane.rows_for(3, whole) <= pane.rows or pane.rows < 2 {
     indented(1, name, look.dim)
     indented(3, whole, look.dim)
     return
   }
 
   (recorded, said) = wording.two_sides(inquiry, miss)
+  if pane.rows == 2 {
+    indented(1, name, look.dim, :at_most(1))
+    return ui.row(gap: 1, padding: (3, 0), () => {
+      ui.label(recorded, style: look.dim, width: :fill)
+      ui.label(said, style: look.dim, width: :at_most(pane.text_columns(3) / 2))
+    })
+  }
+
   name_rows = min(pane.rows_for(1, name), pane.rows / 3)
   said_rows = min(pane.rows_for(3, said), (pane.rows - name_rows) / 2)
   indented(1, name, look.dim, :at_most(name_rows))
@@ -230,10 +249,10 @@ fn near_miss(inquiry: Inquiry, miss: NearMiss, pane: Pane) {
   indented(3, said, look.dim, :at_most(said_rows))
 }
 
-// Returns how many rows this text takes when it's indented, beside the list's scroll bar.
-fn Pane.rows_for(self, indent: Size, text: Str) -> Size {
-  text_rows(text, max(@columns - 2 * indent - 1, 1))
-}
+// Returns the room for text that's indented, beside the list's scroll bar.
+fn Pane.text_columns(self, indent: Size) -> Size { max(@columns - 2 * indent - 1, 1) }
+
+fn Pane.rows_for(self, indent: Size, text: Str) -> Size { text_rows(text, @text_columns(indent)) }
 
 fn indented(columns: Size, text: Str, style: Style, height: ui.Length = :auto) {
   ui.column(height: height, padding: (columns, 0), () => ui.text(text, style: style))
