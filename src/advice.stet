@@ -189,7 +189,7 @@ fn best_question(key: Key, replies: [Reply], rows: [Size]) -> Size? {
 }
 
 // Returns the traits that have this reply, and that can separate these species.
-pub fn separating(key: Key, replies: [Reply], rows: [Size], reply: Reply) -> List<Size> {
+fn separating(key: Key, replies: [Reply], rows: [Size], reply: Reply) -> List<Size> {
   require replies.size == key.traits.size, rows.all(row => row < key.species.size)
 
   claim is_rising(result) and every column in result { column < replies.size }
@@ -226,6 +226,7 @@ pub fn useful_skips(key: Key, replies: [Reply], field: Field) -> List<Size> {
   }
 
   for_matches = separating(key, replies, field.matches, :skipped)
+  prove if for_matches.size > 0 { for_matches.has(for_matches[0]) and any_for_matches }
   if for_matches.is_empty() {
     separating(key, replies, field.rows(), :skipped)
   } else {
