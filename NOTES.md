@@ -1,7 +1,9 @@
 # Notes
 
 ## Open questions
-None.
+- Should pasted text be added to a measurement that's being typed? It's ignored, as Tab and the other
+  keys that print nothing are, so `12`, a pasted dash and `14` make 1214. Rule 16 is taken to be
+  about characters that are typed.
 
 ## Rules that must always hold
 1. One wrong answer never loses the right lichen.

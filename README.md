@@ -21,6 +21,11 @@ in a dimmer second group, the *near misses*, with the disagreement named.
 | c | Compare a species with its lookalikes, and step through them with ← → |
 | r, ?, q | Start over, help, quit |
 
+When no open question can separate the matches, the summary names any skipped ones that could. Failing
+that, it names those that could expose a wrong answer. Each reply or undo sends the list of species
+back to its top. While no species remain, the arrows work on the traits. The species get them back when
+they return, if they had them, unless you've meanwhile moved through the traits or clicked one.
+
 If the terminal lacks room for the question, its choices, the summary and three rows of each list,
 the key says that it's too small, and you can only enlarge it or quit.
 At 80 by 24 or larger, that message never appears, whatever the table.
@@ -119,11 +124,15 @@ choices could still separate the species.
   the fewest, as NOTES.md defines that. If none can, the matches and near misses are taken together.
   A tie goes to the first in the table.
 - There's no suggestion exactly when no open question can separate the species that remain.
+- The skipped questions that count as able to help are exactly those that can separate the matches,
+  or if there are none, the matches and near misses together.
+- A "not" counts as worth a plain answer exactly when one of its question's other choices would count
+  against one match and not another. The first such question in the table is the one that's found.
 - The expected numbers that are compared are exact, unless a cell allows over 16 choices or
   hundredths. Then they may be low, by less than two millionths of a species. A blank measurement is
   taken to lie between the trait's least and greatest numbers, and finding those is only tested.
 - The summary below the species is never out of date. What it says is only tested, including its
-  estimate and "Nothing left can separate".
+  estimate, that it names those questions, and "Nothing left can separate".
 
 **Answering and taking back**
 - Picking a choice records it for the question being asked, or "not" that choice while ruling out.
@@ -135,7 +144,8 @@ choices could still separate the species.
   or more choices. Answering, skipping, undoing, clearing, starting over and moving to another
   question switch it off. Showing more choices leaves it as it was.
 - Typing, erasing or dropping a measurement changes nothing but what's typed. Entering it answers the
-  question being asked, or changes no reply if it can't be read. Reading its numbers is only tested.
+  question being asked, or changes no reply if it can't be read. That each character is kept, and
+  how the text is read, are only tested.
 - Opening or closing the help, an explanation or a comparison changes nothing but which page is
   shown. That both lists keep their place meanwhile is only tested.
 
@@ -154,8 +164,9 @@ random tables:
 - After each of a run of mixed keys, the screen has the model's answers, species, disagreements and
   question. A digit is taken to mean the choice that was drawn beside it. Some runs type,
   correct, drop and enter measurements, and some rule choices out.
-- The summary gives the model's suggestion and estimate, and says when nothing left can separate
-  the candidates. Lookalikes come in the model's order.
+- The summary gives the model's suggestion and estimate, names the skips and the "not" that could
+  still help, and says when nothing left can separate the candidates. Lookalikes come in the model's
+  order.
 - At 80 by 24, the arrows reach each species that remains, with its disagreement.
 
 Other tests at that size check that each choice is shown in full beside its digit, for choices of up
@@ -167,6 +178,11 @@ each random key shows the same screens as one that doesn't, scroll bars aside. S
 to type a measurement, presses other keys, clicks and drops it. At random sizes, typing works just
 when it can be seen, and never makes the terminal too small, and ruling out offers the same choices
 under the same digits.
+
+Random tables show the same screens with soft hyphens as without. A random character that's typed
+between two digits is kept, and Enter reads random text as a cell would be read. After random replies
+and scrolling, the list of species starts at its very top. Each way of bringing species back gives
+the arrows to the right list.
 
 Reading a table is only tested, including its numbers and which of its cells are blank. Random tables
 are read the same whatever their separator, empty rows and columns, or invisible characters, and no
