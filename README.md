@@ -15,11 +15,13 @@ in a dimmer second group, the *near misses*, with the disagreement named.
 | A number, then Enter | Answer with a [measurement](#measurements) |
 | ↑ ↓, Tab | Move through the traits, or switch to the species |
 | n | Go to the suggested question |
-| s | Skip the question |
+| s | Skip the question, so that it isn't suggested. You can still answer it |
 | u, x | Take back the last step, or this question's answer |
 | e | Read a long explanation in full |
 | c | Compare a species with its lookalikes, and step through them with ← → |
 | r, ?, q | Start over, help, quit |
+
+Starting over can be undone. Answers aren't saved when the program ends.
 
 When no open question can separate the matches, the summary names any skipped ones that could. Failing
 that, it names those that could expose a wrong answer. Each reply or undo sends the list of species
@@ -94,7 +96,8 @@ A digit, a point or a comma starts the typing. From then on, every printable cha
 quits, is added and shown, up to 20 in all. Enter accepts a number or a range in any form that a cell
 may have, such as `12 – 14` or `10-15(18)`. Anything else, such as `12 to 14` or `14?`, stays for you
 to correct. Backspace erases, and Esc drops the typing and keeps any earlier reply. Other keys and
-clicks do nothing meanwhile.
+clicks do nothing meanwhile, apart from the terminal's own Ctrl-C, Ctrl-Z and Ctrl-L. Pasted text is
+ignored.
 
 In a comparison, two ranges tell their species apart if they have no number in common. They're the
 same if both ends are equal, and otherwise partly shared.
