@@ -1,8 +1,6 @@
+import ./keyboard { down, left, right }
 import ./samples { spores }
-import ./screens { app_for, closed_up, down, practice_app, screen_after }
-
-const right = "\x1b[C"
-const left = "\x1b[D"
+import ./screens { app_for, closed_up, practice_app, screen_after }
 
 const small = """
   Species,Surface,Color,Form,Notes

@@ -1,6 +1,5 @@
+import ./keyboard { end }
 import ./screens { app_for, practice_app, screen_after }
-
-const end = "\x1b[F"
 
 test "help fits an ordinary terminal, and closes without changing anything" {
   screen = screen_after(practice_app(), "?")

@@ -2,12 +2,10 @@
 import random
 import extra/term_ui as ui
 import ./app { App }
+import ./keyboard { delete, down, end, escape, page_down, right, shift_tab, up }
 import ./look
 import ./model { Sheet }
-import ./screens { app_for, closed_up, down, practice_app, render, screen_after, typed, up }
-
-const shift_tab = "\x1b[Z"
-const page_down = "\x1b[6~"
+import ./screens { app_for, closed_up, practice_app, render, screen_after, typed }
 
 fn is_comparing(screen: Str, name: Str) -> Bool {
   closed_up(screen).contains("these two apart. │ │ {name}")
@@ -27,7 +25,7 @@ test "after the help or an explanation, the arrows belong to the list that had t
 
 test "the place outlasts other lookalikes, and a page that's closed on a small terminal" {
   var app = practice_app(), session = ui.Session.new((80, 24), look.theme)
-  _ = typed(edit session, edit app, "\t{down}c{each("", "\x1b[C")}")
+  _ = typed(edit session, edit app, "\t{down}c{each("", right)}")
   session.resize(each((80, 24), (40, 12)))
   _ = typed(edit session, edit app, "c")
   session.resize((80, 24))
@@ -107,7 +105,7 @@ test "opening a page and closing it changes nothing, then or later" (seed: u64) 
     _ = paged.press(opener)
     if paged.app.screen is :key { continue }
     paged.fidget(edit rng)
-    expect paged.press([opener, "\r", "\x1b"][rng.below(3)]) == screen
+    expect paged.press([opener, "\r", escape][rng.below(3)]) == screen
   }
 }
 
@@ -145,7 +143,7 @@ test "while a measurement is typed, no key or click does anything else" (seed: u
   var rng = random.new(seed)
   app = measured_app()
   var plain = Run(app, (80, 24)), typist = Run(app, (80, 24))
-  others = "\t {shift_tab} {up} {down} {page_down} \x1b[3~ \x1b[F \x1b[1;5B \x0e"
+  others = "\t {shift_tab} {up} {down} {page_down} {delete} {end} \x1b[1;5B \x0e"
   for _ in 0..6 {
     move = random_move(edit rng)
     keys = if move.to_int() is none { move } else { "{move}\r" }
@@ -159,7 +157,7 @@ test "while a measurement is typed, no key or click does anything else" (seed: u
     }
 
     expect typist.press("suxrncem?").0.contains("1.5suxrncem?")
-    expect typist.press("\x1b") == screen and typist.app == plain.app
+    expect typist.press(escape) == screen and typist.app == plain.app
   }
 }
 
@@ -171,5 +169,5 @@ test "the arrows return to their list after typing, even if the terminal was too
   _ = run.press("\t")
   run.session.resize((80, 24))
   _ = run.press("")
-  expect run.press(each("\r", "\x1b")).2 == name
+  expect run.press(each("\r", escape)).2 == name
 }

@@ -3,10 +3,11 @@ import random
 import extra/term_ui as ui
 import extra/tui { Frame }
 import ./app { App }
+import ./keyboard { down, page_down, up }
 import ./look
 import ./model { Said, Sheet }
 import ./screens {
-  app_for, closed_up, down, frame_after, panes, practice_app, render, screen_after, squeezed, up,
+  app_for, closed_up, frame_after, panes, practice_app, render, screen_after, squeezed,
 }
 import ./wording
 
@@ -111,8 +112,6 @@ test "a digit answers only with a choice that's shown in full, and each one is s
 test "nine long choices are offered a few at a time" {
   expect_each_is_offered(List.filled_by(9, number => "{"crinkled at the edge ".repeat(6)}{number}"))
 }
-
-const page_down = "\x1b[6~"
 
 // Answers with the first choice, and returns the screen with the cursor on the last species.
 fn last_near_miss(values: [Text]) -> Text {

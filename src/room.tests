@@ -2,14 +2,10 @@
 import random
 import extra/term_ui as ui
 import ./app { App }
+import ./keyboard { down, end, home, up }
 import ./look
 import ./samples { spores }
-import ./screens {
-  app_for, down, offered, panes, practice_app, render, screen_after, squeezed, typed, up,
-}
-
-const home = "\x1b[H"
-const end = "\x1b[F"
+import ./screens { app_for, offered, panes, practice_app, render, screen_after, squeezed, typed }
 
 const message = "The terminal is too small. Make it larger, or press q to quit."
 

@@ -1,11 +1,9 @@
 // Checks how a choice is ruled out on the main screen.
 import extra/term_ui as ui
+import ./keyboard { backspace, delete, down, escape, up }
 import ./look
 import ./samples { colors }
-import ./screens { app_for, closed_up, down, offered, panes, summary_on, typed, up }
-
-const escape = "\x1b"
-const heading = "── if one answer is wrong ──"
+import ./screens { app_for, closed_up, heading, offered, panes, summary_on, typed }
 
 // Returns the screen after these keys. Spaces part them, since Esc and a quick key would mean Alt.
 fn after(keys: Str, table_text: Str = colors) -> Text {
@@ -75,7 +73,7 @@ test "skipping, undoing, clearing and starting over switch back, and do their us
   expect panes(after("-s")).0.starts_with("- Color skipped") and title_on(after("-s")) == "Form"
 
   before = each("", "2{up.repeat(3)}")
-  pressed = each("s", "u", "\x7f", "x", "\x1b[3~", "r")
+  pressed = each("s", "u", backspace, "x", delete, "r")
   expect after("{before}-{pressed}") == after("{before}{pressed}")
 }
 
@@ -105,9 +103,9 @@ test "a hyphen does nothing new on a question with one choice, or a measured one
 
   spores = down.repeat(2)
   expect after("{spores}-") == after(spores)
-  expect after("{spores}-1\x7fs") == after("{spores}1\x7fs")
-  expect after("{spores}-1\x7fs").contains("Esc\u{a0}cancel")
-  expect matches_on(after("{spores}-1\x7fs\x7f17-18\r")) == "Beta Delta Epsilon"
+  expect after("{spores}-1{backspace}s") == after("{spores}1{backspace}s")
+  expect after("{spores}-1{backspace}s").contains("Esc\u{a0}cancel")
+  expect matches_on(after("{spores}-1{backspace}s{backspace}17-18\r")) == "Beta Delta Epsilon"
 }
 
 test "a choice on a later page can be ruled out" {

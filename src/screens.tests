@@ -7,8 +7,7 @@ import ./look
 import ./practice
 import ./view
 
-pub const up = "\x1b[A"
-pub const down = "\x1b[B"
+pub const heading = "── if one answer is wrong ──"
 
 pub fn practice_app() -> App { App.new(practice.key(), :practice) }
 

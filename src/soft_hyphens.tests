@@ -1,10 +1,11 @@
 // Checks that the soft hyphens in a table never change what's shown.
 import random
 import extra/term_ui as ui
+import ./keyboard { down, escape }
 import ./look
 import ./model { Sheet }
 import ./samples { spores }
-import ./screens { app_for, closed_up, down, panes, screen_after, typed }
+import ./screens { app_for, closed_up, heading, panes, screen_after, typed }
 
 // In these tables, each ~ stands for a soft hyphen.
 const english = """
@@ -42,7 +43,7 @@ test "an explanation with soft hyphens keeps every word" {
 
 test "names, disagreements and comparisons with soft hyphens keep every letter" {
   expect panes(screen_after(app_for(pasted(german)), "2")).1
-    == "Xanthoparmelia conspersa var. isodiata agg. ── if one answer is wrong ── "
+    == "Xanthoparmelia conspersa var. isodiata agg. {heading} "
       + "Alpha Farbe: graugrün mit unregelmäßigen Flecken (you said gelb)"
   expect_same_screens(german, each((80, 24), (60, 20)), ["2", "c"])
 }
@@ -57,7 +58,7 @@ test "soft hyphens change no screen of any table, at any size" (seed: u64) {
     marked.push_char(c)
   }
 
-  moves: List<Str> = ["1", "2", "-1", "1\r", "s", "u", "c", "e", "\x1b", "\t", down]
+  moves: List<Str> = ["1", "2", "-1", "1\r", "s", "u", "c", "e", escape, "\t", down]
   keys = List.filled_by(10, _ => moves[rng.below(moves.size)])
   expect_same_screens(marked, (20 + rng.below(80), 12 + rng.below(30)), keys)
 }

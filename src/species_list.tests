@@ -1,11 +1,9 @@
 // Checks what happens to the list of species when the replies change.
 import random
 import extra/term_ui as ui
+import ./keyboard { click, down, end, up }
 import ./look
-import ./screens { app_for, down, frame_after, panes, screen_after, typed, up }
-
-const end = "\x1b[F"
-const heading = "── if one answer is wrong ──"
+import ./screens { app_for, frame_after, heading, panes, screen_after, typed }
 
 const sizes = """
   Species,Length [mm],Width [mm],Height [mm]
@@ -28,9 +26,7 @@ test "the traits keep the arrows if the user moved through them meanwhile" {
   expect typed(edit session, edit app, down).contains("╭ Height [mm] ─")
 }
 
-// Columns and rows count from 1. The traits are on rows 3 to 5.
-fn click(column: Int, row: Int) -> Text { "\x1b[<0;{column};{row}M\x1b[<0;{column};{row}m" }
-
+// The traits are on rows 3 to 5.
 test "however species come back, the arrows go to the list that the user last chose" {
   set_time_limit(120s)
   had_arrows = each(true, false)

@@ -1,13 +1,11 @@
 import random
 import ./field { Reply }
 import ./key_file
+import ./keyboard { backspace, down, escape, up }
 import ./samples { colors, measured, spores }
-import ./screens { app_for, down, frame_after, offered, panes, render, screen_after, typed, up }
+import ./screens { app_for, frame_after, heading, offered, panes, render, screen_after, typed }
 
-const backspace = "\x7f"
-const escape = "\x1b"
 const refusal = "That isn't a number or a range."
-const heading = "── if one answer is wrong ──"
 const lengths = "Species,Spore length [µm]\nExplanation,Ripe.\nAlpha,10-15\nBeta,16-20"
 
 fn after(keys: Str) -> Text { screen_after(app_for(spores), keys) }

@@ -1,8 +1,9 @@
 import random
+import ./keyboard { backspace, down, escape, up }
 import ./model { Sheet }
 import ./screens {
-  app_for, closed_up, down, frame_after, offered, panes, practice_app, render, screen_after,
-  summary_on, up,
+  app_for, closed_up, frame_after, heading, offered, panes, practice_app, render, screen_after,
+  summary_on,
 }
 
 const small = """
@@ -85,7 +86,7 @@ test "a skipped question that would expose a wrong answer is named, unless anoth
 }
 
 test "an answer can be taken back by undo, by clearing it or by starting over" {
-  expect after(each("2u", "2\x7f", "su", "21uu", "2{up}x", "21r", "u")) == after("")
+  expect after(each("2u", "2{backspace}", "su", "21uu", "2{up}x", "21r", "u")) == after("")
   expect after("2ru{down}") == after("2{up}")
 }
 
@@ -125,7 +126,7 @@ test "a value that the table doubts doesn't lose the right lichen" {
   expect offered(screen_after(app, down)) == "1 gray 2 orange"
   expect offered(screen_after(app, down.repeat(2))) == "1 rock 2 bark"
   expect panes(screen_after(app, "{down}1{down.repeat(2)}2")).1
-    == "Alpha ── if one answer is wrong ── Beta Grows on: rock (you said bark) "
+    == "Alpha {heading} Beta Grows on: rock (you said bark) "
       + "Gamma Color: orange (you said gray)"
 }
 
@@ -143,7 +144,7 @@ test "a question mark is a doubt only in a value, and no word is one" {
   expect first.contains("╭ Powdery? ─") and first.contains("Is it floury?")
   expect offered(screen_after(app, down)) == "1 wide 2 n/a 3 unknown"
   expect panes(screen_after(app, "{down}2")).1
-    == "Delta? Epsilon Zeta ── if one answer is wrong ── Eta Lobes: unknown (you said n/a)"
+    == "Delta? Epsilon Zeta {heading} Eta Lobes: unknown (you said n/a)"
 
   compared = closed_up(screen_after(app, "{down}2c"))
   expect compared.contains("Lobes not recorded") and compared.contains("Delta?: Rare?")
@@ -179,7 +180,7 @@ test "no keys, clicks or resizing cause a panic, on any table" (seed: u64) {
     session.send_event(events[rng.below(events.size)])
 
     // The keys for typing aren't among those events.
-    session.send_keys(["", "", "", "1", "-", "\r", "\x7f", "\x1b"][rng.below(8)])
+    session.send_keys(["", "", "", "1", "-", "\r", backspace, escape][rng.below(8)])
   }
 
   _ = render(edit session, edit app)

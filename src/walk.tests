@@ -1,24 +1,23 @@
 // Types mixed keys into the view, and after each one compares the screen with the plain model.
 import random
 import extra/term_ui as ui
+import ./keyboard { backspace, delete, down, escape, up }
 import ./look
 import ./model { Said, Sheet, shortest_form }
-import ./screens { app_for, closed_up, down, panes, render, up }
+import ./screens { app_for, closed_up, heading, panes, render }
 import ./wording
-
-const backspace = "\x7f"
-const delete = "\x1b[3~"
 
 // Repeats make a key likelier. The last two type into a page that should ignore them, and close it.
 const keys: Text = "1 1 1 2 2 2 3 4 5 6 7 8 9 m m m s s u u {backspace} x {delete} r n "
   + "{up} {up} {down} {down} \t e1sue ?2xr?"
 
-const measuring_keys: Text = "1 1 1 2 0 1,0 .98 0.95-1.0 -1.10 5 - . \r \r \r \r \r \r \x1b \x1b "
-  + "{backspace} {backspace} s u x {delete} r n {up} {up} {down} {down} \t"
+const measuring_keys: Text =
+  "1 1 1 2 0 1,0 .98 0.95-1.0 -1.10 5 - . \r \r \r \r \r \r {escape} {escape} "
+    + "{backspace} {backspace} s u x {delete} r n {up} {up} {down} {down} \t"
 
 const ruling_out_keys: Text =
   "- - - - - - - - 1 1 1 2 2 2 3 9 m m s u u {backspace} x {delete} r n "
-    + "\x1b {up} {up} {down} {down} \t e-1ue ?-2x?"
+    + "{escape} {up} {up} {down} {down} \t e-1ue ?-2x?"
 
 // What the user believes that they've told the key, and which trait they're at.
 type Notebook {
@@ -52,7 +51,7 @@ fn Notebook.go_on_typing(edit self, typed: Str, pressed: Str) {
     @typed = none
     @write(:value(value))
     @move_on()
-  } else if pressed == "\x1b" {
+  } else if pressed == escape {
     @typed = none
   } else if pressed == backspace {
     @typed = typed.first_bytes(max(typed.size - 1, 0))
@@ -98,7 +97,8 @@ fn Notebook.press(edit self, pressed: Str, screen: Str) {
   }
 
   if @column != asked
-      or pressed is "\x1b" | "s" | "u" | "x" | "r"
+      or pressed == escape
+      or pressed is "s" | "u" | "x" | "r"
       or pressed == backspace
       or pressed == delete {
     @is_ruling_out = false
@@ -143,7 +143,7 @@ fn Notebook.species_pane(self) -> Text {
 
   var parts = @sheet.rows_missing(@said, 0).map(row => @sheet.species[row])
   for at, row in @sheet.rows_missing(@said, 1) {
-    if at == 0 { parts.push("── if one answer is wrong ──") }
+    if at == 0 { parts.push(heading) }
     parts.push(@sheet.near_miss_entry(@said, row))
   }
 
