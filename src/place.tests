@@ -3,19 +3,18 @@ import random
 import extra/term_ui as ui
 import ./app { App }
 import ./keyboard { delete, down, end, escape, page_down, right, shift_tab, up }
-import ./look
 import ./model { Sheet }
-import ./screens { app_for, closed_up, practice_app, render, screen_after, typed }
+import ./screens { Run, app_for, closed_up, practice_app, screen_after, start }
 
 fn is_comparing(screen: Str, name: Str) -> Bool {
   closed_up(screen).contains("these two apart. │ │ {name}")
 }
 
 test "after a comparison, the arrows go on to the next species" {
-  var app = practice_app(), session = ui.Session.new((80, 24), look.theme)
-  expect is_comparing(typed(edit session, edit app, "\t{down}c"), "Dragon's doormat")
-  expect is_comparing(typed(edit session, edit app, "c{down}c"), "Phoenix dandruff")
-  expect typed(edit session, edit app, "c").contains("╭ Growth form ─")
+  var run = start(practice_app())
+  expect is_comparing(run.press("\t{down}c"), "Dragon's doormat")
+  expect is_comparing(run.press("c{down}c"), "Phoenix dandruff")
+  expect run.press("c").contains("╭ Growth form ─")
 }
 
 test "after the help or an explanation, the arrows belong to the list that had them" {
@@ -24,26 +23,19 @@ test "after the help or an explanation, the arrows belong to the list that had t
 }
 
 test "the place outlasts other lookalikes, and a page that's closed on a small terminal" {
-  var app = practice_app(), session = ui.Session.new((80, 24), look.theme)
-  _ = typed(edit session, edit app, "\t{down}c{each("", right)}")
-  session.resize(each((80, 24), (40, 12)))
-  _ = typed(edit session, edit app, "c")
-  session.resize((80, 24))
-  expect is_comparing(typed(edit session, edit app, "{down}c"), "Phoenix dandruff")
-}
-
-// A run of the program, on a terminal of its own.
-type Run { app: App, session: ui.Session }
-
-fn Run.new(take app: App, size: (Int, Int)) -> Run {
-  Run { app, session: ui.Session.new(size, look.theme) }
+  var run = start(practice_app())
+  _ = run.press("\t{down}c{each("", right)}")
+  run.session.resize(each((80, 24), (40, 12)))
+  _ = run.press("c")
+  run.session.resize((80, 24))
+  expect is_comparing(run.press("{down}c"), "Phoenix dandruff")
 }
 
 // Returns the screen, the cursor's entry and the list that has the arrows. The scroll bars are left
 // out, since their length is an estimate that depends on earlier frames.
-fn Run.press(edit self, keys: Str) -> (Text, Text, Text?) {
+fn Run.place_after(edit self, keys: Str) -> (Text, Text, Text?) {
   @session.send_keys(keys)
-  frame = render(edit @session, edit @app)
+  frame = @frame()
   (frame.text().replace("┃", " "), ui.highlighted_text(frame), @session.focused_name())
 }
 
@@ -95,31 +87,31 @@ test "opening a page and closing it changes nothing, then or later" (seed: u64) 
   var rng = random.new(seed)
   app = random_app(edit rng)
   size = (80 + rng.below(20), 24 + rng.below(4))
-  var plain = Run(app, size), paged = Run(app, size)
+  var plain = start(app, size), paged = start(app, size)
   for _ in 0..10 {
     keys = random_move(edit rng)
-    screen = plain.press(keys)
-    expect paged.press(keys) == screen
+    screen = plain.place_after(keys)
+    expect paged.place_after(keys) == screen
 
     opener = ["c", "\r", "e", "?"][rng.below(4)]
     _ = paged.press(opener)
     if paged.app.screen is :key { continue }
     paged.fidget(edit rng)
-    expect paged.press([opener, "\r", escape][rng.below(3)]) == screen
+    expect paged.place_after([opener, "\r", escape][rng.below(3)]) == screen
   }
 }
 
 test "a spell of being too small leaves the arrows with their list" (seed: u64) {
   set_time_limit(120s)
-  var rng = random.new(seed), run = Run(random_app(edit rng), (80, 24))
+  var rng = random.new(seed), run = start(random_app(edit rng))
   for _ in 0..10 {
     _ = run.press(random_move(edit rng))
     before = (run.session.focused_name(), run.app.column, run.app.species_cursor)
     run.session.resize((rng.below(100), rng.below(11)))
-    _ = run.press("")
+    _ = run.screen()
     run.fidget(edit rng)
     run.session.resize((80, 24))
-    _ = run.press("")
+    _ = run.screen()
     expect (run.session.focused_name(), run.app.column, run.app.species_cursor) == before
   }
 }
@@ -142,32 +134,33 @@ test "while a measurement is typed, no key or click does anything else" (seed: u
   set_time_limit(120s)
   var rng = random.new(seed)
   app = measured_app()
-  var plain = Run(app, (80, 24)), typist = Run(app, (80, 24))
+  var plain = start(app), typist = start(app)
   others = "\t {shift_tab} {up} {down} {page_down} {delete} {end} \x1b[1;5B \x0e"
   for _ in 0..6 {
     move = random_move(edit rng)
     keys = if move.to_int() is none { move } else { "{move}\r" }
-    screen = plain.press(keys)
-    expect typist.press(keys) == screen
+    screen = plain.place_after(keys)
+    expect typist.place_after(keys) == screen
 
-    typing = typist.press("1.5")
+    typing = typist.place_after("1.5")
     for _ in 0..4 {
-      expect typist.press(random_mouse(edit rng)) == typing
-      expect typist.press(rng.choice(others.split(' ').list()) else panic("no keys")) == typing
+      expect typist.place_after(random_mouse(edit rng)) == typing
+      expect typist.place_after(rng.choice(others.split(' ').list()) else panic("no keys"))
+        == typing
     }
 
-    expect typist.press("suxrncem?").0.contains("1.5suxrncem?")
-    expect typist.press(escape) == screen and typist.app == plain.app
+    expect typist.place_after("suxrncem?").0.contains("1.5suxrncem?")
+    expect typist.place_after(escape) == screen and typist.app == plain.app
   }
 }
 
 test "the arrows return to their list after typing, even if the terminal was too small meanwhile" {
   (keys, name) = each(("", "traits"), ("\t", "species"))
-  var run = Run(measured_app(), (80, 24))
+  var run = start(measured_app())
   _ = run.press("{keys}1")
   run.session.resize(each((80, 24), (40, 8)))
   _ = run.press("\t")
   run.session.resize((80, 24))
-  _ = run.press("")
-  expect run.press(each("\r", escape)).2 == name
+  _ = run.screen()
+  expect run.place_after(each("\r", escape)).2 == name
 }

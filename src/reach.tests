@@ -2,13 +2,9 @@
 import random
 import extra/term_ui as ui
 import extra/tui { Frame }
-import ./app { App }
 import ./keyboard { down, page_down, up }
-import ./look
 import ./model { Said, Sheet }
-import ./screens {
-  app_for, closed_up, frame_after, panes, practice_app, render, screen_after, squeezed,
-}
+import ./screens { Run, app_for, closed_up, panes, practice_app, screen_after, squeezed, start }
 import ./wording
 
 // The practice label is highlighted too, so it's left out.
@@ -19,17 +15,17 @@ fn selected_text(frame: Frame) -> Text {
 
 // Tabs to the species, and goes down through them and back up. Each entry has to be on the screen
 // in full while the cursor is on it, and it's the one that c would compare.
-fn expect_each_is_reached(edit session: ui.Session, edit app: App, entries: [(Size, Text)]) {
-  session.send_keys("\t")
+fn expect_each_is_reached(edit run: Run, entries: [(Size, Text)]) {
+  run.session.send_keys("\t")
   visits = entries + entries.reversed()
   for step, (row, entry) in visits {
-    frame = render(edit session, edit app)
+    frame = run.frame()
     expect panes(frame.text()).1.contains(entry)
     expect selected_text(frame) == entry
-    expect app.inquiry.field.rows()[app.species_cursor] == row
+    expect run.app.inquiry.field.rows()[run.app.species_cursor] == row
 
     // At the last entry this goes down once more, which should do nothing.
-    session.send_keys(if step < entries.size { down } else { up })
+    run.session.send_keys(if step < entries.size { down } else { up })
   }
 }
 
@@ -37,33 +33,32 @@ test "each species that remains can be reached, with its disagreement" (seed: u6
   set_time_limit(120s)
   var rng = random.new(seed)
   sheet = Sheet.random(edit rng, max_species: 40)
-  var app = app_for(sheet.csv()), session = ui.Session.new((80, 24), look.theme)
+  var run = start(app_for(sheet.csv()))
   var said = List.filled(sheet.traits.size, Said.nothing)
   for column in 0..said.size {
     choices = sheet.choices(column).first_items(3)
     if choices.is_empty() or rng.below(3) == 0 { continue }
     choice = rng.below(choices.size)
-    session.send_keys("{up.repeat(said.size)}{down.repeat(column)}{choice + 1}")
+    run.session.send_keys("{up.repeat(said.size)}{down.repeat(column)}{choice + 1}")
     said[column] = :value(choices[choice])
   }
 
   entries = sheet.rows_missing(said, 0).map(row => (row, sheet.species[row]))
     + sheet.rows_missing(said, 1).map(row => (row, sheet.near_miss_entry(said, row)))
-  expect_each_is_reached(edit session, edit app, entries)
+  expect_each_is_reached(edit run, entries)
 }
 
 test "each practice species can be reached, whichever question is answered first" {
-  var app = practice_app(), session = ui.Session.new((80, 24), look.theme)
-  session.send_keys("{down.repeat(each(0..10))}1")
-  _ = render(edit session, edit app)
+  var run = start(practice_app())
+  _ = run.press("{down.repeat(each(0..10))}1")
 
-  (key, field) = (app.inquiry.key, app.inquiry.field)
+  (key, field) = (run.app.inquiry.key, run.app.inquiry.field)
   entries = field.matches.map(row => (row, key.species[row].name)) + field.near_misses.map(miss => {
-    (miss.row, "{key.species[miss.row].name} {wording.disagreement(app.inquiry, miss)}")
+    (miss.row, "{key.species[miss.row].name} {wording.disagreement(run.app.inquiry, miss)}")
   })
 
   expect entries.size == 24
-  expect_each_is_reached(edit session, edit app, entries)
+  expect_each_is_reached(edit run, entries)
 }
 
 // A table with one trait and a long explanation, whose species each have their own value.
@@ -82,25 +77,26 @@ fn random_choices(edit rng: random.Rng) -> List<Text> {
 
 // Pages through the choices with m, and tries every digit on each page.
 fn expect_each_is_offered(values: [Text]) {
-  var app = app_for(table_of(values)), reached = 0
+  var run = start(app_for(table_of(values))), reached = 0
   while reached < values.size {
-    screen = squeezed(screen_after(app, ""))
+    screen = squeezed(run.screen())
     first = reached
     for digit in 1..=9 {
-      var answered = copy app
-      _ = frame_after(edit answered, "{digit}")
+      var answered = start(run.app)
+      _ = answered.press("{digit}")
       is_shown =
         values.get(first + digit - 1) is some(value) and screen.contains(squeezed("{digit}{value}"))
-      expect answered.inquiry.replies[0] == if is_shown { :chose(first + digit - 1) } else { :open }
+      expect answered.app.inquiry.replies[0]
+        == if is_shown { :chose(first + digit - 1) } else { :open }
       if is_shown { reached += 1 }
     }
 
     expect reached > first
     expect screen.contains("mmorechoices") == (first > 0 or reached < values.size)
-    _ = frame_after(edit app, "m")
+    _ = run.press("m")
   }
 
-  expect app.first_choice == 0
+  expect run.app.first_choice == 0
 }
 
 test "a digit answers only with a choice that's shown in full, and each one is shown" (seed: u64) {

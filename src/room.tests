@@ -1,41 +1,39 @@
 // Checks what the main screen does when the terminal is short of room for it.
 import random
-import extra/term_ui as ui
 import ./app { App }
 import ./keyboard { down, end, home, up }
-import ./look
 import ./samples { spores }
-import ./screens { app_for, offered, panes, practice_app, render, screen_after, squeezed, typed }
+import ./screens { app_for, offered, panes, practice_app, screen_after, squeezed, start }
 
 const message = "The terminal is too small. Make it larger, or press q to quit."
 
 fn is_too_small(screen: Str) -> Bool { squeezed(screen).ends_with(squeezed(message)) }
 
 test "at 40 by 12 the key asks for a larger terminal, and takes no answer" {
-  var app = practice_app(), session = ui.Session.new((40, 12), look.theme)
-  expect is_too_small(typed(edit session, edit app, ""))
-  expect is_too_small(typed(edit session, edit app, "4s"))
+  var run = start(practice_app(), (40, 12))
+  expect is_too_small(run.screen())
+  expect is_too_small(run.press("4s"))
 
-  session.resize((80, 24))
-  screen = typed(edit session, edit app, "")
+  run.session.resize((80, 24))
+  screen = run.screen()
   expect screen.contains("24 matches") and screen.contains("╭ Growth form ─")
   expect screen == screen_after(practice_app(), "")
 }
 
 test "the answers and the steps to undo outlast a terminal that's too small" {
-  var app = practice_app(), session = ui.Session.new((80, 24), look.theme)
-  expect typed(edit session, edit app, "1").contains("1\u{a0}purple")
-  _ = typed(edit session, edit app, "1")
-  session.resize((40, 12))
-  expect is_too_small(typed(edit session, edit app, "u"))
+  var run = start(practice_app())
+  expect run.press("1").contains("1\u{a0}purple")
+  _ = run.press("1")
+  run.session.resize((40, 12))
+  expect is_too_small(run.press("u"))
 
-  session.resize((60, 20))
-  screen = typed(edit session, edit app, "")
+  run.session.resize((60, 20))
+  screen = run.screen()
   expect screen.contains("2 matches, 11 near mi…") and screen.contains("╭ Color ─")
   expect offered(screen) == "1 orange 2 yellow 3 gray 4 green 5 brown"
 
-  session.resize((80, 24))
-  expect typed(edit session, edit app, "u") == screen_after(practice_app(), "1")
+  run.session.resize((80, 24))
+  expect run.press("u") == screen_after(practice_app(), "1")
 }
 
 test "a choice of 1,000 columns is offered cut short, and compared in full" {
@@ -48,8 +46,8 @@ test "a choice of 1,000 columns is offered cut short, and compared in full" {
   expect answered.contains("1 match, 1 near miss") and answered.contains("One match: Alpha.")
   expect panes(answered).1.contains("Beta Form: crusty (you said lobe lobe")
 
-  var compared = copy app, session = ui.Session.new((80, 60), look.theme)
-  expect typed(edit session, edit compared, "c").count("lobe") == 200
+  var tall = start(app, (80, 60))
+  expect tall.press("c").count("lobe") == 200
 }
 
 test "a choice is cut only if it's over 300 columns, and then it counts as 300" {
@@ -120,8 +118,10 @@ fn at_awkward_question(edit rng: random.Rng) -> (App, List<Awkward>) {
 
 // Returns the screen, without the characters that can't be seen.
 fn screen_at(size: (Int, Int), edit app: App, keys: Str = "") -> Text {
-  var session = ui.Session.new(size, look.theme)
-  typed(edit session, edit app, keys).replace("\u{200b}", "").replace("\u{ad}", "")
+  var run = start(app, size)
+  screen = run.press(keys)
+  app = run.app
+  screen.replace("\u{200b}", "").replace("\u{ad}", "")
 }
 
 test "at any size, a digit answers just when its choice is shown beside it" (seed: u64) {
@@ -233,24 +233,24 @@ test "80 by 24 has room for them when the summary also asks for a plain answer" 
 
 test "while the terminal is too small, nothing works but quitting" (picks: [u8; 16]) {
   set_time_limit(120s)
-  var app = practice_app(), session = ui.Session.new((80, 24), look.theme)
-  before = typed(edit session, edit app, "1s{up}")
-  usual = session.active_events()
-  session.resize((40, 12))
+  var run = start(practice_app())
+  before = run.press("1s{up}")
+  usual = run.session.active_events()
+  run.session.resize((40, 12))
   for pick in picks {
-    _ = render(edit session, edit app)
-    events = (usual + session.active_events()).filter(event => event is not :key(:char('q'), _))
-    session.send_event(events[pick % events.size])
+    _ = run.frame()
+    events = (usual + run.session.active_events()).filter(event => event is not :key(:char('q'), _))
+    run.session.send_event(events[pick % events.size])
   }
 
-  expect is_too_small(typed(edit session, edit app, "")) and not session.has_quit()
-  session.resize((80, 24))
-  expect typed(edit session, edit app, "") == before
-  expect typed(edit session, edit app, "uu") == screen_after(practice_app(), "1suu")
+  expect is_too_small(run.screen()) and not run.session.has_quit()
+  run.session.resize((80, 24))
+  expect run.screen() == before
+  expect run.press("uu") == screen_after(practice_app(), "1suu")
 
-  session.resize((40, 12))
-  _ = typed(edit session, edit app, each("q", "\x03"))
-  expect session.has_quit()
+  run.session.resize((40, 12))
+  _ = run.press(each("q", "\x03"))
+  expect run.session.has_quit()
 }
 
 test "at any size, typing works just when it can be seen, and never uses up the room" (seed: u64) {

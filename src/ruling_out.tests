@@ -1,15 +1,13 @@
 // Checks how a choice is ruled out on the main screen.
-import extra/term_ui as ui
 import ./keyboard { backspace, delete, down, escape, up }
-import ./look
 import ./samples { colors }
-import ./screens { app_for, closed_up, heading, offered, panes, summary_on, typed }
+import ./screens { app_for, closed_up, heading, offered, panes, start, summary_on }
 
 // Returns the screen after these keys. Spaces part them, since Esc and a quick key would mean Alt.
 fn after(keys: Str, table_text: Str = colors) -> Text {
-  var app = app_for(table_text), session = ui.Session.new((80, 24), look.theme)
-  for pressed in keys.split(' ') { _ = typed(edit session, edit app, pressed) }
-  typed(edit session, edit app, "")
+  var run = start(app_for(table_text))
+  for pressed in keys.split(' ') { _ = run.press(pressed) }
+  run.screen()
 }
 
 fn title_on(screen: Str) -> Text {
@@ -82,20 +80,20 @@ test "keys that stay on the question leave it switched on" {
 }
 
 test "a page or a terminal that's too small leaves it switched on" {
-  var app = app_for(colors), session = ui.Session.new((80, 24), look.theme)
-  before = typed(edit session, edit app, "-")
+  var run = start(app_for(colors))
+  before = run.press("-")
   for opener in ["e", "?", "c"] {
     for closer in [opener, "\r", escape] {
-      expect not typed(edit session, edit app, "{opener}-").contains("Rule out: Color")
-      expect typed(edit session, edit app, closer) == before
+      expect not run.press("{opener}-").contains("Rule out: Color")
+      expect run.press(closer) == before
     }
   }
 
-  session.resize((40, 8))
-  expect typed(edit session, edit app, each("-1", escape)).contains("too small")
-  session.resize((80, 24))
-  expect typed(edit session, edit app, "") == before
-  expect typed(edit session, edit app, "1") == after("-1")
+  run.session.resize((40, 8))
+  expect run.press(each("-1", escape)).contains("too small")
+  run.session.resize((80, 24))
+  expect run.screen() == before
+  expect run.press("1") == after("-1")
 }
 
 test "a hyphen does nothing new on a question with one choice, or a measured one" {

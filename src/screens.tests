@@ -15,24 +15,34 @@ pub fn app_for(table_text: Str) -> App {
   App.new(key_file.parse(table_text) catch e { panic("{e}") }, :file("mine.csv"))
 }
 
-pub fn render(edit session: ui.Session, edit app: App) -> Frame {
-  session.render((edit provider) => with ui.View = edit provider { view.show(edit app) })
+// A run of the program, on a terminal of its own.
+pub data Run { app: App, session: ui.Session }
+
+pub fn start(take app: App, size: (Int, Int) = (80, 24)) -> Run {
+  Run { app, session: ui.Session.new(size, look.theme) }
 }
 
-// Returns the screen after these keys are typed into a session that's under way.
-pub fn typed(edit session: ui.Session, edit app: App, keys: Str) -> Text {
-  session.send_keys(keys)
-  render(edit session, edit app).text()
+// Handles the keys and clicks that have been sent to the session, and draws the screen.
+pub fn Run.frame(edit self) -> Frame {
+  @session.render((edit provider) => with ui.View = edit provider { view.show(edit @app) })
 }
 
-// Returns the screen of an ordinary terminal after these keys are typed.
-pub fn frame_after(edit app: App, keys: Str) -> Frame {
-  var session = ui.Session.new((80, 24), look.theme)
-  session.send_keys(keys)
-  render(edit session, edit app)
+pub fn Run.screen(edit self) -> Text { @frame().text() }
+
+// Returns the screen after these keys.
+pub fn Run.press(edit self, keys: Str) -> Text {
+  @session.send_keys(keys)
+  @screen()
 }
 
-pub fn screen_after(take app: App, keys: Str) -> Text { frame_after(edit app, keys).text() }
+// These start afresh on an ordinary terminal, and return what it shows after the keys.
+pub fn frame_after(take app: App, keys: Str) -> Frame {
+  var run = start(app)
+  run.session.send_keys(keys)
+  run.frame()
+}
+
+pub fn screen_after(take app: App, keys: Str) -> Text { frame_after(app, keys).text() }
 
 // Returns the text on one line, with single spaces, so that it doesn't matter where it wrapped.
 pub fn closed_up(text: Str) -> Text { text.words().list().join(" ") }

@@ -1,11 +1,9 @@
 // Checks that the soft hyphens in a table never change what's shown.
 import random
-import extra/term_ui as ui
 import ./keyboard { down, escape }
-import ./look
 import ./model { Sheet }
 import ./samples { spores }
-import ./screens { app_for, closed_up, heading, panes, screen_after, typed }
+import ./screens { app_for, closed_up, heading, panes, screen_after, start }
 
 // In these tables, each ~ stands for a soft hyphen.
 const english = """
@@ -26,11 +24,9 @@ fn pasted(marked: Str) -> Text { marked.replace("~", "\u{ad}") }
 
 // After each of these keys, the screen is the same with the soft hyphens as without them.
 fn expect_same_screens(marked: Str, size: (Int, Int), keys: [Str]) {
-  var app = app_for(pasted(marked)), session = ui.Session.new(size, look.theme)
-  var plain = app_for(marked.replace("~", "")), plain_session = ui.Session.new(size, look.theme)
-  for pressed in keys {
-    expect typed(edit session, edit app, pressed) == typed(edit plain_session, edit plain, pressed)
-  }
+  var hyphenated = start(app_for(pasted(marked)), size)
+  var plain = start(app_for(marked.replace("~", "")), size)
+  for pressed in keys { expect hyphenated.press(pressed) == plain.press(pressed) }
 }
 
 test "an explanation with soft hyphens keeps every word" {

@@ -2,8 +2,7 @@
 import random
 import extra/term_ui as ui
 import ./keyboard { click, down, end, up }
-import ./look
-import ./screens { app_for, frame_after, heading, panes, screen_after, typed }
+import ./screens { app_for, heading, panes, start }
 
 const sizes = """
   Species,Length [mm],Width [mm],Height [mm]
@@ -13,17 +12,16 @@ const sizes = """
   """
 
 test "the species get the arrows back when an undo brings them back" {
-  var app = app_for(sizes)
-  frame = frame_after(edit app, "\t9\r9\ru{down}")
-  expect ui.highlighted_text(frame).trim().starts_with("Beta")
-  expect frame.text().contains("╭ Width [mm] ─")
-  expect panes(screen_after(app, "2\r")).0 == "✓ Length [mm] 9 ✓ Width [mm] 2 Height [mm]"
+  var run = start(app_for(sizes))
+  expect run.press("\t9\r9\ru{down}").contains("╭ Width [mm] ─")
+  expect ui.highlighted_text(run.frame()).trim().starts_with("Beta")
+  expect panes(run.press("2\r")).0 == "✓ Length [mm] 9 ✓ Width [mm] 2 Height [mm]"
 }
 
 test "the traits keep the arrows if the user moved through them meanwhile" {
-  var app = app_for(sizes), session = ui.Session.new((80, 24), look.theme)
-  expect typed(edit session, edit app, "\t9\r9\r{up}u").contains("╭ Width [mm] ─")
-  expect typed(edit session, edit app, down).contains("╭ Height [mm] ─")
+  var run = start(app_for(sizes))
+  expect run.press("\t9\r9\r{up}u").contains("╭ Width [mm] ─")
+  expect run.press(down).contains("╭ Height [mm] ─")
 }
 
 // The traits are on rows 3 to 5.
@@ -44,25 +42,25 @@ test "however species come back, the arrows go to the list that the user last ch
     (click(5, 4), true),
   )
 
-  var app = app_for(sizes), session = ui.Session.new((80, 24), look.theme)
-  _ = typed(edit session, edit app, if had_arrows { "\t9\r9\r" } else { "9\r9\r" })
-  expect typed(edit session, edit app, meanwhile).contains("0 matches, 0 near misses")
+  var run = start(app_for(sizes))
+  _ = run.press(if had_arrows { "\t9\r9\r" } else { "9\r9\r" })
+  expect run.press(meanwhile).contains("0 matches, 0 near misses")
   for size in [each((80, 24), (40, 8)), (80, 24)] {
-    session.resize(size)
-    _ = typed(edit session, edit app, "")
+    run.session.resize(size)
+    _ = run.screen()
   }
 
-  expect session.focused_name() == "traits"
-  expect typed(edit session, edit app, each("u", "x", "s", "r", "2\r")).contains("Beta")
-  expect session.focused_name()
+  expect run.session.focused_name() == "traits"
+  expect run.press(each("u", "x", "s", "r", "2\r")).contains("Beta")
+  expect run.session.focused_name()
     == if had_arrows and not chooses_traits { "species" } else { "traits" }
 }
 
 test "an undo that goes to another question, and leaves no species, isn't a move by the user" {
-  var app = app_for(sizes), session = ui.Session.new((80, 24), look.theme)
-  expect typed(edit session, edit app, "\t9\r9\rru").contains("╭ Length [mm]: 9 ─")
-  _ = typed(edit session, edit app, "u")
-  expect session.focused_name() == "species"
+  var run = start(app_for(sizes))
+  expect run.press("\t9\r9\rru").contains("╭ Length [mm]: 9 ─")
+  _ = run.press("u")
+  expect run.session.focused_name() == "species"
 }
 
 // The species S1 to S10 measure 1 to 10. `more` is added to the trait's name.
@@ -73,55 +71,47 @@ fn ten_lengths(more: Str = "") -> Text {
 }
 
 test "with no matches, an answer or an undo brings the heading back into sight" {
-  var app = app_for(ten_lengths()), session = ui.Session.new((80, 24), look.theme)
-  expect panes(typed(edit session, edit app, "99\r\t{end}98\r")).1
+  var run = start(app_for(ten_lengths()))
+  expect panes(run.press("99\r\t{end}98\r")).1
     .starts_with("{heading} S1 Length [mm]: 1 (you said 98)")
-  expect panes(typed(edit session, edit app, "{end}u")).1
-    .starts_with("{heading} S1 Length [mm]: 1 (you said 99)")
+  expect panes(run.press("{end}u")).1.starts_with("{heading} S1 Length [mm]: 1 (you said 99)")
 }
 
 // Some lists have just three rows, and some near misses are as tall as their list, or taller.
 test "whenever a reply is given or taken back, the list starts at its very top" (seed: u64) {
   set_time_limit(120s)
   var rng = random.new(seed)
-  var app = app_for(ten_lengths(" of it".repeat(rng.below(3) * rng.below(20))))
-  var session = ui.Session.new((80, [13, 14, 15, 16, 17, 24][rng.below(6)]), look.theme)
-  _ = typed(edit session, edit app, "99\r")
+  lengths = ten_lengths(" of it".repeat(rng.below(3) * rng.below(20)))
+  var run = start(app_for(lengths), (80, [13, 14, 15, 16, 17, 24][rng.below(6)]))
+  _ = run.press("99\r")
   for _ in 0..8 {
-    _ = typed(
-      edit session,
-      edit app,
-      ["\t", "\t{end}\t", "{end}\t{end}", "\t{end}ee"][rng.below(4)],
-    )
-    before = copy app.inquiry.replies
+    _ = run.press(["\t", "\t{end}\t", "{end}\t{end}", "\t{end}ee"][rng.below(4)])
+    before = copy run.app.inquiry.replies
     keys = ["99\r", "99\r", "98\r", "1\r", "u", "u", "s", "x", "r"][rng.below(9)]
-    shown = panes(typed(edit session, edit app, keys)).1
-    if keys == "u" and app.inquiry.replies == before { continue }
+    shown = panes(run.press(keys)).1
+    if keys == "u" and run.app.inquiry.replies == before { continue }
 
-    if app.inquiry.field.matches.is_empty() {
+    if run.app.inquiry.field.matches.is_empty() {
       expect shown.starts_with("{heading} S1 Length") and shown.contains("(you said 9")
     } else {
       expect shown.starts_with("S1 ")
     }
 
-    expect panes(typed(edit session, edit app, "??")).1 == shown
+    expect panes(run.press("??")).1 == shown
   }
 }
 
 test "a near miss that's cut short to make room for the heading is whole once the cursor moves" {
-  var app = app_for(ten_lengths(" of a ripe spore in water"))
-  var session = ui.Session.new((80, 13), look.theme)
-  expect panes(typed(edit session, edit app, "\t99\r")).1
-    == "{heading} S1 Length of a ripe spore … (you said 99)"
-  expect panes(typed(edit session, edit app, up)).1
-    == "S1 Length of a ripe spore in water [mm]: 1 (you said 99)"
+  var run = start(app_for(ten_lengths(" of a ripe spore in water")), (80, 13))
+  expect panes(run.press("\t99\r")).1 == "{heading} S1 Length of a ripe spore … (you said 99)"
+  expect panes(run.press(up)).1 == "S1 Length of a ripe spore in water [mm]: 1 (you said 99)"
 }
 
 test "the heading is in sight even if the answer's summary made the terminal too small" {
-  var app = app_for(ten_lengths()), session = ui.Session.new((76, 12), look.theme)
-  expect typed(edit session, edit app, "\t{end}99\r").contains("too small")
-  session.resize((80, each(12, 24)))
-  expect panes(typed(edit session, edit app, "")).1.starts_with("{heading} S1 Length [mm]: 1 (you")
-  _ = typed(edit session, edit app, down)
-  expect app.species_cursor == 1
+  var run = start(app_for(ten_lengths()), (76, 12))
+  expect run.press("\t{end}99\r").contains("too small")
+  run.session.resize((80, each(12, 24)))
+  expect panes(run.screen()).1.starts_with("{heading} S1 Length [mm]: 1 (you")
+  _ = run.press(down)
+  expect run.app.species_cursor == 1
 }

@@ -3,7 +3,7 @@ import ./field { Reply }
 import ./key_file
 import ./keyboard { backspace, down, escape, up }
 import ./samples { colors, measured, spores }
-import ./screens { app_for, frame_after, heading, offered, panes, render, screen_after, typed }
+import ./screens { app_for, frame_after, heading, offered, panes, screen_after, start }
 
 const refusal = "That isn't a number or a range."
 const lengths = "Species,Spore length [µm]\nExplanation,Ripe.\nAlpha,10-15\nBeta,16-20"
@@ -16,8 +16,8 @@ fn typing_on(screen: Str) -> Text? {
 }
 
 test "a measured question shows what's typed, and nothing follows from it until Enter" {
-  var app = app_for(spores), session = ui.Session.new((80, 16))
-  expect typed(edit session, edit app, "14").replace("\u{a0}", " ") == """
+  var run = start(app_for(spores), (80, 16))
+  expect run.press("14").replace("\u{a0}", " ") == """
      Lichen key: mine.csv
     ╭ Traits ───────────────────────╮╭ Species: 5 matches, 0 near misses ──────────╮
     │  Form                         ││ Alpha                                       │
@@ -38,20 +38,20 @@ test "a measured question shows what's typed, and nothing follows from it until 
 }
 
 test "Enter records one answer, which can be replaced and undone" {
-  var app = app_for(spores), session = ui.Session.new((80, 24))
-  first = typed(edit session, edit app, "14\r")
+  var run = start(app_for(spores))
+  first = run.press("14\r")
   expect panes(first).1
     == "Alpha Beta Gamma Epsilon {heading} Delta Spore length [µm]: 30 (you said 14)"
   expect first.contains("╭ Form ─")
-  expect typed(edit session, edit app, "1")
+  expect run.press("1")
     .contains("Suggested: Lobe width [mm]. It should leave about 1.7 of 3 matches.")
 
-  lobes = typed(edit session, edit app, "1,10\r")
+  lobes = run.press("1,10\r")
   expect lobes.contains("╭ Lobe width [mm]: 1.1 ─") and typing_on(lobes) == ""
   expect lobes.contains("Nothing left can separate these 3 matches.")
-  expect panes(typed(edit session, edit app, "1.11\r")).1
+  expect panes(run.press("1.11\r")).1
     .starts_with("Beta {heading} Alpha Lobe width [mm]: 0.5-1.1 (you said 1.11)")
-  expect typed(edit session, edit app, "u") == lobes
+  expect run.press("u") == lobes
 }
 
 test "a range agrees with each cell that it touches, and rare extremes count in full" {
@@ -66,10 +66,10 @@ test "a range agrees with each cell that it touches, and rare extremes count in 
 }
 
 test "rare extremes count in full without their dashes too" {
-  var app = app_for(colors), session = ui.Session.new((80, 24))
-  expect panes(typed(edit session, edit app, "{down}{down}8\r")).1.starts_with("Beta {heading}")
+  var run = start(app_for(colors))
+  expect panes(run.press("{down}{down}8\r")).1.starts_with("Beta {heading}")
 
-  beyond = panes(typed(edit session, edit app, "{up}{up}{down}{down}18.01\r")).1
+  beyond = panes(run.press("{up}{up}{down}{down}18.01\r")).1
   expect beyond.starts_with(heading)
   expect beyond.contains("Beta Spore length [µm]: (8)10-15(18) (you said 18.01)")
 }
@@ -82,24 +82,24 @@ test "a measurement that's far off doesn't lose the right lichen" {
 }
 
 test "what Enter refuses stays to be corrected, and so does the earlier answer" {
-  var app = app_for(spores), session = ui.Session.new((80, 24))
-  answered = typed(edit session, edit app, "14\r{down}")
-  refused = typed(edit session, edit app, "15-10\r")
+  var run = start(app_for(spores))
+  answered = run.press("14\r{down}")
+  refused = run.press("15-10\r")
   expect refused.contains(refusal) and typing_on(refused) == "15-10"
   expect refused.contains("╭ Spore length [µm]: 14 ─")
-  for keys in ["\t", up] { expect typed(edit session, edit app, keys) == refused }
-  expect typing_on(typed(edit session, edit app, "surc")) == "15-10surc"
+  for keys in ["\t", up] { expect run.press(keys) == refused }
+  expect typing_on(run.press("surc")) == "15-10surc"
 
-  erased = typed(edit session, edit app, backspace.repeat(11))
+  erased = run.press(backspace.repeat(11))
   expect typing_on(erased) == "" and not erased.contains(refusal)
-  expect typed(edit session, edit app, escape) == answered
+  expect run.press(escape) == answered
 
-  _ = typed(edit session, edit app, "3")
-  session.resize((40, 8))
-  expect typed(edit session, edit app, each("9", "\r", backspace, escape)).contains("too small")
-  session.resize((80, 24))
-  expect panes(typed(edit session, edit app, "0\r")).1.starts_with("Delta Epsilon {heading}")
-  expect app.inquiry.replies[1] == measured("30")
+  _ = run.press("3")
+  run.session.resize((40, 8))
+  expect run.press(each("9", "\r", backspace, escape)).contains("too small")
+  run.session.resize((80, 24))
+  expect panes(run.press("0\r")).1.starts_with("Delta Epsilon {heading}")
+  expect run.app.inquiry.replies[1] == measured("30")
 }
 
 test "a hyphen only adds to the typing, which stops at 20 characters" {
@@ -114,11 +114,11 @@ test "Enter compares and Backspace undoes only until typing starts" {
 }
 
 test "q and Ctrl-C quit while a measurement is typed" {
-  var app = app_for(spores), session = ui.Session.new((80, 24))
-  _ = typed(edit session, edit app, "1")
-  session.resize(each((80, 24), (40, 8)))
-  _ = typed(edit session, edit app, each("q", "\x03"))
-  expect session.has_quit()
+  var run = start(app_for(spores))
+  _ = run.press("1")
+  run.session.resize(each((80, 24), (40, 8)))
+  _ = run.press(each("q", "\x03"))
+  expect run.session.has_quit()
 }
 
 test "a measured trait that's blank throughout can't be answered" {
@@ -133,8 +133,7 @@ test "with its unit in parentheses, a trait offers choices" {
 }
 
 test "while a measurement is typed, the matches still stand out from the near misses" {
-  var app = app_for(spores)
-  runs = frame_after(edit app, "14\r{down}1").runs().flat_map(row => copy row)
+  runs = frame_after(app_for(spores), "14\r{down}1").runs().flat_map(row => copy row)
   for (word, is_dim) in [("Alpha", false), ("Delta", true), (">\u{a0}1", false)] {
     expect runs.first_where(run => run.text.contains(word))?.style.dim == is_dim
   }
@@ -176,18 +175,18 @@ test "a range can be typed in any form that a cell may have" {
 
 test "anything else is shown as it was typed, and refused" {
   text = each("12 14", "12 to 14", "12x5", "1/2", "14?", "14 µm", "(8)10-15(18)")
-  var app = app_for(lengths)
-  screen = frame_after(edit app, "{text}\r").text()
+  var run = start(app_for(lengths))
+  screen = run.press("{text}\r")
   expect typing_on(screen) == text.trim_prefix("(") and screen.contains(refusal)
-  expect app.inquiry.replies == [:open]
+  expect run.app.inquiry.replies == [:open]
 }
 
 test "a letter can be erased, and isn't a command while a measurement is typed" {
-  var app = app_for(lengths), session = ui.Session.new((80, 24))
-  answered = typed(edit session, edit app, "12x5\r{backspace}{backspace}\r")
+  var run = start(app_for(lengths))
+  answered = run.press("12x5\r{backspace}{backspace}\r")
   expect answered.contains("╭ Spore length [µm]: 12 ─")
-  expect typing_on(typed(edit session, edit app, "15surc")) == "15surc"
-  expect typed(edit session, edit app, escape) == answered
+  expect typing_on(run.press("15surc")) == "15surc"
+  expect run.press(escape) == answered
 }
 
 test "Enter records just what a cell with the same text would mean" (seed: u64) {
@@ -204,18 +203,18 @@ test "Enter records just what a cell with the same text would mean" (seed: u64) 
     none
   }
 
-  var app = app_for(lengths)
-  expect frame_after(edit app, "{text}\r").text().contains(refusal) == (as_cell is none)
-  expect app.inquiry.replies[0] == (as_cell.map(span => Reply.measured(span)) else Reply.open)
+  var run = start(app_for(lengths))
+  expect run.press("{text}\r").contains(refusal) == (as_cell is none)
+  expect run.app.inquiry.replies[0] == (as_cell.map(span => Reply.measured(span)) else Reply.open)
 }
 
 fn expect_kept_between_digits(c: Char, mods: tui.Mods = :plain) {
-  var app = app_for(lengths), session = ui.Session.new((80, 24))
-  session.send_keys("12")
-  session.send_event(:key(:char(c), mods))
-  shown = typing_on(typed(edit session, edit app, "14")) else panic("nothing is typed")
+  var run = start(app_for(lengths))
+  run.session.send_keys("12")
+  run.session.send_event(:key(:char(c), mods))
+  shown = typing_on(run.press("14")) else panic("nothing is typed")
   expect shown.char_list() is ['1', '2', _, '1', '4'] and tui.display_width(shown) == 5
-  expect typed(edit session, edit app, "\r").contains(refusal) == (c is not '.' | ',' | '-' | '–')
+  expect run.press("\r").contains(refusal) == (c is not '.' | ',' | '-' | '–')
 }
 
 test "no character that's typed between two digits is dropped" (c: Char, has_shift: Bool) {

@@ -2,7 +2,7 @@ import random
 import ./keyboard { backspace, down, escape, up }
 import ./model { Sheet }
 import ./screens {
-  app_for, closed_up, frame_after, heading, offered, panes, practice_app, render, screen_after,
+  app_for, closed_up, frame_after, heading, offered, panes, practice_app, screen_after, start,
   summary_on,
 }
 
@@ -18,9 +18,8 @@ const small = """
 fn after(keys: Str) -> Text { screen_after(app_for(small), keys) }
 
 test "the screen has traits on the left, species on the right, and the suggested question" {
-  var app = app_for(small), session = ui.Session.new((72, 17))
-  session.send_keys("2")
-  expect render(edit session, edit app).text().replace("\u{a0}", " ") == """
+  var run = start(app_for(small), (72, 17))
+  expect run.press("2").replace("\u{a0}", " ") == """
      Lichen key: mine.csv
     ╭ Traits ────────────────────╮╭ Species: 2 matches, 2 near misses ─────╮
     │  Surface                   ││ Beta                                   │
@@ -42,8 +41,7 @@ test "the screen has traits on the left, species on the right, and the suggested
 }
 
 test "the second group is dim, and the first isn't" {
-  var app = app_for(small)
-  runs = frame_after(edit app, "2").runs().flat_map(row => copy row)
+  runs = frame_after(app_for(small), "2").runs().flat_map(row => copy row)
   for (word, is_dim) in [("Beta", false), ("Delta", false), ("Alpha", true), ("you said", true)] {
     expect runs.first_where(run => run.text.contains(word))?.style.dim == is_dim
   }
@@ -152,52 +150,49 @@ test "a question mark is a doubt only in a value, and no word is one" {
 
 test "the species cursor steps over the heading" {
   for (keys, name) in [("2\t{down}{down}", "Alpha"), ("2\t{down}{down}{up}", "Delta")] {
-    var app = app_for(small)
-    expect ui.highlighted_text(frame_after(edit app, keys)).trim().starts_with(name)
+    expect ui.highlighted_text(frame_after(app_for(small), keys)).trim().starts_with(name)
   }
 }
 
 test "whatever is pressed, the practice set stays labeled and nothing panics" (choices: List<u8>) {
   set_time_limit(120s)
-  var app = practice_app(), session = ui.Session.new((80, 24))
-  _ = render(edit session, edit app)
+  var run = start(practice_app())
+  _ = run.frame()
   for choice in choices {
-    events = session.active_events()
-    session.send_event(events[choice % events.size])
-    expect render(edit session, edit app).text().starts_with(" INVENTED PRACTICE SET")
+    events = run.session.active_events()
+    run.session.send_event(events[choice % events.size])
+    expect run.screen().starts_with(" INVENTED PRACTICE SET")
   }
 }
 
 test "no keys, clicks or resizing cause a panic, on any table" (seed: u64) {
   set_time_limit(120s)
   var rng = random.new(seed)
-  var app = app_for(Sheet.random_with_measurements(edit rng, max_species: 30).csv())
-  var session = ui.Session.new((80, 24))
+  var run = start(app_for(Sheet.random_with_measurements(edit rng, max_species: 30).csv()))
   for _ in 0..40 {
-    if rng.below(5) == 0 { session.resize((rng.below(100), rng.below(30))) }
-    _ = render(edit session, edit app)
-    events = session.active_events()
-    session.send_event(events[rng.below(events.size)])
+    if rng.below(5) == 0 { run.session.resize((rng.below(100), rng.below(30))) }
+    _ = run.frame()
+    events = run.session.active_events()
+    run.session.send_event(events[rng.below(events.size)])
 
     // The keys for typing aren't among those events.
-    session.send_keys(["", "", "", "1", "-", "\r", backspace, escape][rng.below(8)])
+    run.session.send_keys(["", "", "", "1", "-", "\r", backspace, escape][rng.below(8)])
   }
 
-  _ = render(edit session, edit app)
-  expect app.species_cursor < max(app.inquiry.field.rows().size, 1)
+  _ = run.frame()
+  expect run.app.species_cursor < max(run.app.inquiry.field.rows().size, 1)
 }
 
 test "a screen of any size can be drawn" (columns: u8, rows: u8) {
-  var app = app_for(small), session = ui.Session.new((Int(columns), Int(rows)))
-  session.send_keys("2")
-  expect render(edit session, edit app).rows == rows
+  var run = start(app_for(small), (Int(columns), Int(rows)))
+  run.session.send_keys("2")
+  expect run.frame().rows == rows
 }
 
 test "the practice label comes first on every page, however small the terminal" {
   size = (each(10, 24, 40, 80), each(1, 2, 3, 8, 24))
-  var app = practice_app(), session = ui.Session.new(size)
-  session.send_keys(each("", "1", "c", "e", "?"))
-  expect render(edit session, edit app).text().starts_with(" INVENTED")
+  var run = start(practice_app(), size)
+  expect run.press(each("", "1", "c", "e", "?")).starts_with(" INVENTED")
 }
 
 test "a long choice wraps between its words" {
@@ -208,17 +203,17 @@ test "a long choice wraps between its words" {
 test "the screen lists just the species that remain, and names each disagreement" (
   digits: [u8; 4],
 ) {
-  var app = practice_app(), session = ui.Session.new((160, 80))
-  for digit in digits { session.send_keys("{digit % 3 + 1}") }
-  screen = render(edit session, edit app).text()
+  var run = start(practice_app(), (160, 80))
+  for digit in digits { run.session.send_keys("{digit % 3 + 1}") }
+  screen = run.screen()
   right_side = screen.lines().filter_map(line => line.cut_text("││").1).join("\n")
-  field = app.inquiry.field
-  for row, one in app.inquiry.key.species {
+  field = run.app.inquiry.field
+  for row, one in run.app.inquiry.key.species {
     expect right_side.contains(" {one.name}") == field.rows().has(row)
   }
 
   for miss in field.near_misses {
-    expect right_side.contains(wording.disagreement(app.inquiry, miss))
+    expect right_side.contains(wording.disagreement(run.app.inquiry, miss))
   }
 }
 

@@ -1,10 +1,8 @@
 // Types mixed keys into the view, and after each one compares the screen with the plain model.
 import random
-import extra/term_ui as ui
 import ./keyboard { backspace, delete, down, escape, up }
-import ./look
 import ./model { Said, Sheet, shortest_form }
-import ./screens { app_for, closed_up, heading, panes, render }
+import ./screens { app_for, closed_up, heading, panes, start }
 import ./wording
 
 // Repeats make a key likelier. The last two type into a page that should ignore them, and close it.
@@ -176,17 +174,17 @@ fn expect_walk_agrees(edit rng: random.Rng, sheet: Sheet, key_list: Str) {
   notebook.move_on()
 
   // Every species fits on this screen. src/reach.tests scrolls through them on a smaller one.
-  var app = app_for(sheet.csv()), session = ui.Session.new((80, 48), look.theme)
+  var run = start(app_for(sheet.csv()), (80, 48))
   typable = key_list.split(' ').list()
   for _ in 0..40 {
-    screen = render(edit session, edit app).text()
+    screen = run.screen()
     (left, right) = panes(screen)
     expect left == notebook.traits_pane()
     expect right == notebook.species_pane()
 
     matches = sheet.rows_missing(notebook.said, 0).size.with_noun("match", "matches")
     expect screen.contains("Species: {matches}, {sheet.rows_missing(notebook.said, 1).size} near")
-    expect closed_up(screen).contains(wording.summary(app.inquiry))
+    expect closed_up(screen).contains(wording.summary(run.app.inquiry))
 
     name = sheet.traits[notebook.column]
     expect screen.contains("╭ {notebook.title()} ─") and screen.contains("│ About {name}.")
@@ -201,6 +199,6 @@ fn expect_walk_agrees(edit rng: random.Rng, sheet: Sheet, key_list: Str) {
     }
 
     notebook.press(pressed, screen)
-    session.send_keys(pressed)
+    run.session.send_keys(pressed)
   }
 }
