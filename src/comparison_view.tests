@@ -1,6 +1,6 @@
 import ./keyboard { down, left, right }
 import ./samples { spores }
-import ./screens { app_for, closed_up, practice_app, screen_after }
+import ./screens { after, app_for, closed_up, practice_app, screen_after }
 
 const small = """
   Species,Surface,Color,Form,Notes
@@ -11,22 +11,21 @@ const small = """
   Delta,,orange|yellow,leafy,
   """
 
-// Returns the screen with the spaces between columns closed up.
-fn after(keys: Str) -> Text { screen_after(app_for(small), keys).words().list().join(" ") }
-
 test "the first match is set beside its closest lookalike, with the differences first" {
-  expect after("2c").contains("Lookalike 1 of 3")
-  expect after("2c").contains("1 trait tells these two apart. │ │ Beta Delta You said")
-  expect after("2c").contains(
+  screen = closed_up(after(small, "2c"))
+  expect screen.contains("Lookalike 1 of 3")
+  expect screen.contains("1 trait tells these two apart. │ │ Beta Delta You said")
+  expect screen.contains(
     "≠ Form crusty leafy │ │ ~ Color orange orange or yellow orange │ │ "
       + "? Surface bark not recorded │ │ Beta: Smells of oats."
   )
 }
 
 test "the arrows go round the other species" {
-  expect after("2c{right}").contains("Beta Alpha You said │ │ a match a near miss")
-  expect after("2c{left}").contains("Beta Gamma")
-    and after("2c{right}{right}{right}") == after("2c")
+  expect closed_up(after(small, "2c{right}"))
+    .contains("Beta Alpha You said │ │ a match a near miss")
+  expect closed_up(after(small, "2c{left}")).contains("Beta Gamma")
+    and after(small, "2c{right}{right}{right}") == after(small, "2c")
 }
 
 test "the arrows scroll a long comparison, and each lookalike starts at the top" {
@@ -37,18 +36,18 @@ test "the arrows scroll a long comparison, and each lookalike starts at the top"
 }
 
 test "any species that remains can be compared" {
-  expect after("2\t{down}{down}\r").contains("Alpha Delta You said")
+  expect closed_up(after(small, "2\t{down}{down}\r")).contains("Alpha Delta You said")
 }
 
-test "comparing changes no answer" { expect after("2c1sxc") == after("2") }
+test "comparing changes no answer" { expect after(small, "2c1sxc") == after(small, "2") }
 
 test "twins are said to be twins" {
-  expect screen_after(app_for("Species,Color\nExplanation,Dry.\nA,gray\nB,gray"), "c")
+  expect after("Species,Color\nExplanation,Dry.\nA,gray\nB,gray", "c")
     .contains("No trait in this table is sure to tell these two apart.")
 }
 
 test "a table's only species has no lookalike" {
-  expect screen_after(app_for("Species,Color\nExplanation,Dry.\nA,gray"), "c").contains("Traits")
+  expect after("Species,Color\nExplanation,Dry.\nA,gray", "c").contains("Traits")
 }
 
 test "the practice set is labeled here too" {
@@ -65,7 +64,7 @@ test "measurements are compared by their numbers, and shown as written" {
     (3, "Delta", "≠ Spore length 10-15 30", "≠ Form leafy crusty"),
   )
 
-  screen = closed_up(screen_after(app_for(spores), "\r{right.repeat(steps)}"))
+  screen = closed_up(after(spores, "\r{right.repeat(steps)}"))
   expect screen.contains("Alpha {name} You said")
     and screen.contains(one)
     and screen.contains(other)

@@ -4,7 +4,9 @@ import extra/term_ui as ui
 import extra/tui { Frame }
 import ./keyboard { down, page_down, up }
 import ./model { Said, Sheet }
-import ./screens { Run, app_for, closed_up, panes, practice_app, screen_after, squeezed, start }
+import ./screens {
+  Run, after, app_for, closed_up, panes, practice_app, screen_after, squeezed, start,
+}
 import ./wording
 
 // The practice label is highlighted too, so it's left out.
@@ -111,7 +113,7 @@ test "nine long choices are offered a few at a time" {
 
 // Answers with the first choice, and returns the screen with the cursor on the last species.
 fn last_near_miss(values: [Text]) -> Text {
-  screen_after(app_for(table_of(values)), "1\t{down.repeat(values.size)}")
+  after(table_of(values), "1\t{down.repeat(values.size)}")
 }
 
 test "a disagreement that's taller than the pane still names the trait and both sides" (seed: u64) {
@@ -132,7 +134,7 @@ test "a species with very many values names its disagreement, and c shows them a
 
   var seen = ""
   for pages in 0..8 {
-    seen.add(screen_after(app_for(table_of(values)), "1\t{down}c{page_down.repeat(pages)}"))
+    seen.add(after(table_of(values), "1\t{down}c{page_down.repeat(pages)}"))
   }
 
   for number in 0..hosts.size { expect seen.contains(" {number}. ") }
@@ -155,7 +157,7 @@ fn after_skipping(more: Str, habitats: [Text]) -> Text {
 
   var keys = ""
   for column in 0..4 { keys.add("{up.repeat(6)}{down.repeat(column)}s") }
-  screen_after(app_for(text), "{keys}{down.repeat(6)}1\t{down.repeat(habitats.size + 1)}")
+  after(text, "{keys}{down.repeat(6)}1\t{down.repeat(habitats.size + 1)}")
 }
 
 test "skipping traits that have long names leaves room to name a disagreement" {

@@ -35,7 +35,7 @@ pub fn Run.press(edit self, keys: Str) -> Text {
   @screen()
 }
 
-// These start afresh on an ordinary terminal, and return what it shows after the keys.
+// These three start afresh on an ordinary terminal, and return what it shows after the keys.
 pub fn frame_after(take app: App, keys: Str) -> Frame {
   var run = start(app)
   run.session.send_keys(keys)
@@ -43,6 +43,8 @@ pub fn frame_after(take app: App, keys: Str) -> Frame {
 }
 
 pub fn screen_after(take app: App, keys: Str) -> Text { frame_after(app, keys).text() }
+
+pub fn after(table_text: Str, keys: Str) -> Text { screen_after(app_for(table_text), keys) }
 
 // Returns the text on one line, with single spaces, so that it doesn't matter where it wrapped.
 pub fn closed_up(text: Str) -> Text { text.words().list().join(" ") }

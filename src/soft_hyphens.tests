@@ -3,7 +3,7 @@ import random
 import ./keyboard { down, escape }
 import ./model { Sheet }
 import ./samples { spores }
-import ./screens { app_for, closed_up, heading, panes, screen_after, start }
+import ./screens { after, app_for, closed_up, heading, panes, screen_after, start }
 
 // In these tables, each ~ stands for a soft hyphen.
 const english = """
@@ -38,7 +38,7 @@ test "an explanation with soft hyphens keeps every word" {
 }
 
 test "names, disagreements and comparisons with soft hyphens keep every letter" {
-  expect panes(screen_after(app_for(pasted(german)), "2")).1
+  expect panes(after(pasted(german), "2")).1
     == "Xanthoparmelia conspersa var. isodiata agg. {heading} "
       + "Alpha Farbe: graugrün mit unregelmäßigen Flecken (you said gelb)"
   expect_same_screens(german, each((80, 24), (60, 20)), ["2", "c"])

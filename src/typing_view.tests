@@ -3,12 +3,10 @@ import ./field { Reply }
 import ./key_file
 import ./keyboard { backspace, down, escape, up }
 import ./samples { colors, measured, spores }
-import ./screens { app_for, frame_after, heading, offered, panes, screen_after, start }
+import ./screens { after, app_for, frame_after, heading, offered, panes, screen_after, start }
 
 const refusal = "That isn't a number or a range."
 const lengths = "Species,Spore length [µm]\nExplanation,Ripe.\nAlpha,10-15\nBeta,16-20"
-
-fn after(keys: Str) -> Text { screen_after(app_for(spores), keys) }
 
 // Returns what the screen shows as typed.
 fn typing_on(screen: Str) -> Text? {
@@ -55,12 +53,12 @@ test "Enter records one answer, which can be replaced and undone" {
 }
 
 test "a range agrees with each cell that it touches, and rare extremes count in full" {
-  expect panes(after("19-30\r")).1
+  expect panes(after(spores, "19-30\r")).1
     == "Gamma Delta Epsilon {heading} Alpha Spore length [µm]: 10-15 (you said 19-30) "
       + "Beta Spore length [µm]: 12–18 (you said 19-30)"
-  expect panes(after("19-30\ru22\r")).1.starts_with("Gamma Epsilon {heading}")
+  expect panes(after(spores, "19-30\ru22\r")).1.starts_with("Gamma Epsilon {heading}")
 
-  beyond = panes(after("19-30\ru22\ru22.01\r")).1
+  beyond = panes(after(spores, "19-30\ru22\ru22.01\r")).1
   expect beyond.starts_with("Epsilon {heading}")
   expect beyond.contains("Gamma Spore length [µm]: (14-)16-20(-22) (you said 22.01)")
 }
@@ -75,7 +73,7 @@ test "rare extremes count in full without their dashes too" {
 }
 
 test "a measurement that's far off doesn't lose the right lichen" {
-  expect panes(after("140\r1.5\r")).1
+  expect panes(after(spores, "140\r1.5\r")).1
     == "{heading} Alpha Spore length [µm]: 10-15 (you said 140) "
       + "Gamma Spore length [µm]: (14-)16-20(-22) (you said 140) "
       + "Epsilon Form: crusty (you said leafy)"
@@ -103,14 +101,16 @@ test "what Enter refuses stays to be corrected, and so does the earlier answer" 
 }
 
 test "a hyphen only adds to the typing, which stops at 20 characters" {
-  expect after("-") == after("") and typing_on(after("-,5-a 6.")) == ",5-a 6."
-  expect typing_on(after("1{"µ".repeat(20)}")) == "1{"µ".repeat(19)}"
-  expect typing_on(after("{"1".repeat(20)}2")) == "1".repeat(20)
+  expect after(spores, "-") == after(spores, "")
+    and typing_on(after(spores, "-,5-a 6.")) == ",5-a 6."
+  expect typing_on(after(spores, "1{"µ".repeat(20)}")) == "1{"µ".repeat(19)}"
+  expect typing_on(after(spores, "{"1".repeat(20)}2")) == "1".repeat(20)
 }
 
 test "Enter compares and Backspace undoes only until typing starts" {
-  expect after("\r").contains("Lookalike 1 of 4") and after("1{backspace}\r").contains(refusal)
-  expect after("14\r{down}{backspace}") == after("")
+  expect after(spores, "\r").contains("Lookalike 1 of 4")
+    and after(spores, "1{backspace}\r").contains(refusal)
+  expect after(spores, "14\r{down}{backspace}") == after(spores, "")
 }
 
 test "q and Ctrl-C quit while a measurement is typed" {
@@ -166,10 +166,10 @@ test "less typing never takes more rows" {
 
 test "a range can be typed in any form that a cell may have" {
   range = each("12–14", "12 - 14", "12\u{a0}–\u{2009}14 ", "12\u{200b}-14")
-  expect panes(screen_after(app_for(lengths), "{range}\r")).1
+  expect panes(after(lengths, "{range}\r")).1
     == "Alpha {heading} Beta Spore length [µm]: 16-20 (you said 12-14)"
 
-  screen = screen_after(app_for(lengths), "{range}\r10-15(18)\r")
+  screen = after(lengths, "{range}\r10-15(18)\r")
   expect screen.contains("╭ Spore length [µm]: 10-18 ─") and panes(screen).1 == "Alpha Beta"
 }
 

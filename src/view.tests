@@ -2,8 +2,8 @@ import random
 import ./keyboard { backspace, down, escape, up }
 import ./model { Sheet }
 import ./screens {
-  app_for, closed_up, frame_after, heading, offered, panes, practice_app, screen_after, start,
-  summary_on,
+  after, app_for, closed_up, frame_after, heading, offered, panes, practice_app, screen_after,
+  start, summary_on,
 }
 
 const small = """
@@ -14,8 +14,6 @@ const small = """
   Gamma,rock,green,crusty
   Delta,,orange|yellow,leafy
   """
-
-fn after(keys: Str) -> Text { screen_after(app_for(small), keys) }
 
 test "the screen has traits on the left, species on the right, and the suggested question" {
   var run = start(app_for(small), (72, 17))
@@ -48,14 +46,14 @@ test "the second group is dim, and the first isn't" {
 }
 
 test "any trait can be answered first" {
-  screen = after("{up}2")
+  screen = after(small, "{up}2")
   expect screen.contains("2 matches, 2 near misses")
     and screen.contains("Surface: bark (you said rock)")
-  expect after("{down}2{up}{up}1") == after("{up}1{down}{down}2{up}{up}n")
+  expect after(small, "{down}2{up}{up}1") == after(small, "{up}1{down}{down}2{up}{up}n")
 }
 
 test "a skip moves on and rules nothing out" {
-  screen = after("s")
+  screen = after(small, "s")
   expect screen.contains("skipped")
     and screen.contains("Suggested: Form")
     and screen.contains("4 matches")
@@ -84,31 +82,34 @@ test "a skipped question that would expose a wrong answer is named, unless anoth
 }
 
 test "an answer can be taken back by undo, by clearing it or by starting over" {
-  expect after(each("2u", "2{backspace}", "su", "21uu", "2{up}x", "21r", "u")) == after("")
-  expect after("2ru{down}") == after("2{up}")
+  expect after(small, each("2u", "2{backspace}", "su", "21uu", "2{up}x", "21r", "u"))
+    == after(small, "")
+  expect after(small, "2ru{down}") == after(small, "2{up}")
 }
 
-test "n returns to the suggested question" { expect after("{up}n") == after("") }
+test "n returns to the suggested question" { expect after(small, "{up}n") == after(small, "") }
 
-test "a digit that isn't offered does nothing" { expect after(each("0", "5", "9")) == after("") }
+test "a digit that isn't offered does nothing" {
+  expect after(small, each("0", "5", "9")) == after(small, "")
+}
 
 test "every choice can be reached, however many there are" {
   var text = "Species,Host\nExplanation,The tree.\n"
   for number in 1..=20 { text.add("S{number},tree {number}\n") }
-  expect screen_after(app_for(text), "m1").contains("One match: S10.")
-  expect screen_after(app_for(text), "mm2").contains("One match: S20.")
-  expect screen_after(app_for(text), "mm3m9").contains("One match: S9.")
+  expect after(text, "m1").contains("One match: S10.")
+  expect after(text, "mm2").contains("One match: S20.")
+  expect after(text, "mm3m9").contains("One match: S9.")
 }
 
 test "a trait that's blank throughout has nothing to choose" {
-  screen = screen_after(app_for("Species,Spores\nExplanation,Tiny.\nA,\nB,"), "1")
+  screen = after("Species,Spores\nExplanation,Tiny.\nA,\nB,", "1")
   expect screen.contains("records nothing") and screen.contains("Nothing left can separate these 2")
 }
 
 test "a zero-width space, as pasted from a web page, doesn't count against a species" {
   text = "Species,Color,Form\nExplanation,Dry.,Shape.\nA,gray,leafy\nB,\u{200b},leafy\u{200b}\n"
     + "C,pink,crusty"
-  expect screen_after(app_for(text), "11").contains("2 matches, 0 near misses")
+  expect after(text, "11").contains("2 matches, 0 near misses")
 }
 
 test "a value that the table doubts doesn't lose the right lichen" {
