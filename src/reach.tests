@@ -2,7 +2,8 @@
 import random
 import extra/term_ui as ui
 import extra/tui { Frame }
-import ./keyboard { down, page_down, up }
+import ./crowded
+import ./keyboard { down, end, page_down, up }
 import ./model { Said, Sheet }
 import ./screens {
   Run, after, app_for, closed_up, panes, practice_app, screen_after, squeezed, start,
@@ -149,15 +150,8 @@ test "the answer stays in sight as a disagreement outgrows the pane" {
 // Skips four traits that could separate the two matches, and answers the last. Then it goes to the
 // last near miss, while Habitat is the suggested question. `more` is added to every name.
 fn after_skipping(more: Str, habitats: [Text]) -> Text {
-  var text = "Species"
-  for name in ["K", "C", "P", "UV", "Habitat", "Form"] { text.add(",{name}{more}") }
-  text.add("\nExplanation{",{"Look closely. ".repeat(30)}".repeat(6)}")
-  text.add("\nS0{more},a,a,a,a,{habitats[0]},leafy\nS1{more},b,b,b,b,{habitats[0]},leafy")
-  for row, habitat in habitats[1..] { text.add("\nN{row}{more},a,a,a,a,{habitat},crusty") }
-
-  var keys = ""
-  for column in 0..4 { keys.add("{up.repeat(6)}{down.repeat(column)}s") }
-  after(text, "{keys}{down.repeat(6)}1\t{down.repeat(habitats.size + 1)}")
+  keys = "{crowded.skips(4)}{end}1\t{down.repeat(habitats.size + 1)}"
+  after(crowded.table_text(more, habitats), keys)
 }
 
 test "skipping traits that have long names leaves room to name a disagreement" {

@@ -1,9 +1,10 @@
 // Checks what the main screen does when the terminal is short of room for it.
 import random
 import ./app { App }
-import ./keyboard { down, end, home, up }
+import ./crowded
+import ./keyboard { end, up }
 import ./samples { spores }
-import ./screens { app_for, offered, panes, practice_app, screen_after, squeezed, start }
+import ./screens { after, app_for, offered, panes, practice_app, screen_after, squeezed, start }
 
 const message = "The terminal is too small. Make it larger, or press q to quit."
 
@@ -88,17 +89,11 @@ fn Awkward.random(edit rng: random.Rng, initial: Char, max_columns: Int) -> Awkw
   }
 }
 
-// Opens a table in which `more` is added to the names, and goes to Rim, which has these choices. On
-// the way it skips some questions and perhaps answers Form, which makes the summary longer.
-fn at_rim(more: Str, choices: [Text], skips: Int, form: Str) -> App {
-  var text = "Species,K{more},C{more},P{more},UV{more},Rim{more},Form{more}"
-  text.add("\nExplanation{",Look.{" Closer.".repeat(50)}".repeat(6)}")
-  text.add("\nS{more},a,a,a,a,{choices[0]},leafy\nT,b,b,b,b,{choices[0]},leafy")
-  for row, choice in choices[1..] { text.add("\nN{row},a,a,a,a,{choice},crusty") }
-
-  var app = app_for(text), keys = ""
-  for column in 0..skips { keys.add("{home}{down.repeat(column)}s") }
-  _ = screen_at((120, 40), edit app, "{keys}{end}{form}{end}{up}")
+// Opens a crowded table, and goes to Habitat, which has these choices. On the way it skips some
+// questions and perhaps answers Form, which makes the summary longer.
+fn at_habitat(more: Str, choices: [Text], skips: Size, form: Str) -> App {
+  var app = app_for(crowded.table_text(more, choices))
+  _ = screen_at((120, 40), edit app, "{crowded.skips(skips)}{end}{form}{end}{up}")
   app
 }
 
@@ -111,17 +106,17 @@ fn at_awkward_question(edit rng: random.Rng) -> (App, List<Awkward>) {
 
   more = fillers[rng.below(fillers.size)].0.repeat([0, 3, 70][rng.below(3)])
   written = choices.map(choice => choice.written)
-  var app = at_rim(more, written, rng.below(5), ["", "1", "2"][rng.below(3)])
+  var app = at_habitat(more, written, rng.below(5), ["", "1", "2"][rng.below(3)])
   _ = screen_at((120, 40), edit app, "m".repeat(rng.below(3)))
   (app, choices)
 }
 
-// Returns the screen, without the characters that can't be seen.
+// Carries on with `app` on a new terminal, and returns the screen without its zero-width spaces.
 fn screen_at(size: (Int, Int), edit app: App, keys: Str = "") -> Text {
   var run = start(app, size)
   screen = run.press(keys)
   app = run.app
-  screen.replace("\u{200b}", "").replace("\u{ad}", "")
+  screen.replace("\u{200b}", "")
 }
 
 test "at any size, a digit answers just when its choice is shown beside it" (seed: u64) {
@@ -203,7 +198,7 @@ test "80 by 24 has room for the longest summary and the tallest choices together
   letter = each("x", "\x01")
   word = letter.repeat(each(16, 34, 36, 75, 1000))
   choices = List.filled_by(12, number => "{number % 10}{word}{" {word}".repeat(number / 10)}")
-  var app = at_rim(letter.repeat(200), choices, skips: 4, form: "1")
+  var app = at_habitat(letter.repeat(200), choices, skips: 4, form: "1")
   for _ in 0..4 {
     screen = screen_at((80, 24), edit app, "m")
     expect not is_too_small(screen) and rows_in(screen).0 >= 3
@@ -212,19 +207,11 @@ test "80 by 24 has room for the longest summary and the tallest choices together
 
 test "80 by 24 has room for them when the summary also asks for a plain answer" {
   set_time_limit(120s)
-  more = "x".repeat(200)
   word = "x".repeat(each(16, 34, 36, 75, 1000))
-  var text = "Species,K{more},C{more},P{more},UV{more},Rim{more},Form{more}"
-  text.add("\nExplanation{",Look.".repeat(6)}\nS,a,a,a,a,A{word},leafy\nT,b,b,b,b,A{word},shrubby")
-  for number in 0..10 { text.add("\nN{number},a,a,a,a,{number}{word},crusty") }
-
-  var app = app_for(text)
-  for column in 0..4 {
-    _ = screen_at((80, 24), edit app, "{home}{down.repeat(column)}s")
-  }
-
-  screen = screen_at((80, 24), edit app, "{end}-3")
-  for part in ["A plain answer to Form", "and 1 more.", "Suggested: Rim"] {
+  habitats = "A0123456789".chars.map(initial => "{initial}{word}")
+  text = crowded.table_text("x".repeat(200), habitats, form_of_s1: "shrubby")
+  screen = after(text, "{crowded.skips(4)}{end}-3")
+  for part in ["A plain answer to Form", "and 1 more.", "Suggested: Habitat"] {
     expect squeezed(screen).contains(squeezed(part))
   }
 
