@@ -17,6 +17,36 @@ const ruling_out_keys: Text =
   "- - - - - - - - 1 1 1 2 2 2 3 9 m m s u u {backspace} x {delete} r n "
     + "{escape} {up} {up} {down} {down} \t e-1ue ?-2x?"
 
+// What the user means by a key, when no measurement is being typed.
+type Intent =
+  | start_typing
+  | pick(Text)
+  | switch_ruling_out
+  | cancel
+  | skip
+  | clear
+  | undo
+  | start_over
+  | go_to_suggested
+  | switch_lists
+  | step(Int)
+  | nothing
+
+const commands: List<(Str, Intent)> = [
+  ("-", :switch_ruling_out),
+  (escape, :cancel),
+  ("s", :skip),
+  ("x", :clear),
+  (delete, :clear),
+  ("u", :undo),
+  (backspace, :undo),
+  ("r", :start_over),
+  ("n", :go_to_suggested),
+  ("\t", :switch_lists),
+  (up, :step(-1)),
+  (down, :step(1)),
+]
+
 // What the user believes that they've told the key, and which trait they're at.
 type Notebook {
   sheet: Sheet,
@@ -40,6 +70,28 @@ fn Notebook.write(edit self, take given: Said) {
 
 fn Notebook.move_on(edit self) { @column = @sheet.suggestion(@said) else @column }
 
+fn Notebook.reply(edit self, take given: Said) {
+  @write(given)
+  @move_on()
+}
+
+fn Notebook.start_over(edit self) {
+  @change_to(List.filled(@said.size, Said.nothing), 0)
+  @move_on()
+}
+
+fn Notebook.has_species(self) -> Bool { not @sheet.remaining(@said).is_empty() }
+
+// With no species left, there's only one list.
+fn Notebook.step(edit self, rows: Int) {
+  if @is_on_species and @has_species() { return }
+  if 0 <= @column + rows < @said.size { (@column, @is_on_species) = (@column + rows, false) }
+}
+
+fn Notebook.can_rule_out(self) -> Bool {
+  not @sheet.is_measured(@column) and @sheet.choices(@column).size >= 2
+}
+
 fn Notebook.can_measure(self) -> Bool {
   @sheet.is_measured(@column) and not @sheet.choices(@column).is_empty()
 }
@@ -47,8 +99,7 @@ fn Notebook.can_measure(self) -> Bool {
 fn Notebook.go_on_typing(edit self, typed: Str, pressed: Str) {
   if pressed == "\r" and shortest_form(typed) is some(value) {
     @typed = none
-    @write(:value(value))
-    @move_on()
+    @reply(:value(value))
   } else if pressed == escape {
     @typed = none
   } else if pressed == backspace {
@@ -58,49 +109,52 @@ fn Notebook.go_on_typing(edit self, typed: Str, pressed: Str) {
   }
 }
 
+fn Notebook.starts_typing(self, pressed: Str) -> Bool {
+  @can_measure() and pressed[0] is '0'..='9' | '.' | ','
+}
+
 // A digit means whatever the screen showed beside it.
+fn Notebook.intent(self, pressed: Str, screen: Str) -> Intent {
+  if @starts_typing(pressed) { return :start_typing }
+  if pressed.to_int() is not none and shown_beside(screen, pressed) is some(value) {
+    return :pick(value)
+  }
+
+  (_, intent) = commands.first_where(command => command.0 == pressed) else return :nothing
+  intent
+}
+
 fn Notebook.press(edit self, pressed: Str, screen: Str) {
+  if @typed is some(typed) { return @go_on_typing(typed, pressed) }
+
   asked = @column
-
-  // With no species left, there's only one list.
-  has_species = not @sheet.remaining(@said).is_empty()
-  if @typed is some(typed) {
-    @go_on_typing(typed, pressed)
-  } else if @can_measure() and pressed != "-" and "0123456789.,-".bytes.has(pressed[0]) {
-    @typed = pressed
-  } else if shown_beside(screen, pressed) is some(value) and pressed.to_int() is not none {
-    @write(if @is_ruling_out { :anything_but(value) } else { :value(value) })
-    @move_on()
-    @is_ruling_out = false
-  } else if pressed == "-" {
-    has_choices = not @sheet.is_measured(@column) and @sheet.choices(@column).size >= 2
-    @is_ruling_out = has_choices and not @is_ruling_out
-  } else if pressed == "s" {
-    @write(:skipped)
-    @move_on()
-  } else if pressed == "x" or pressed == delete {
-    @write(:nothing)
-  } else if pressed == "u" or pressed == backspace {
-    if @earlier.pop() is some(step) { (@said, @column) = step }
-  } else if pressed == "r" {
-    @change_to(List.filled(@said.size, Said.nothing), 0)
-    @move_on()
-  } else if pressed == "n" {
-    @move_on()
-  } else if pressed == "\t" and has_species {
-    @is_on_species = not @is_on_species
-  } else if (pressed == up or pressed == down) and not (@is_on_species and has_species) {
-    @column = if pressed == up { max(@column - 1, 0) } else { min(@column + 1, @said.size - 1) }
-    if @column != asked { @is_on_species = false }
+  intent = @intent(pressed, screen)
+  match intent {
+    :start_typing => @typed = pressed
+    :pick(value) => @reply(if @is_ruling_out { :anything_but(value) } else { :value(value) })
+    :skip => @reply(:skipped)
+    :clear => @write(:nothing)
+    :undo => if @earlier.pop() is some(step) { (@said, @column) = step }
+    :start_over => @start_over()
+    :go_to_suggested => @move_on()
+    :switch_lists => if @has_species() { @is_on_species = not @is_on_species }
+    :step(rows) => @step(rows)
+    :switch_ruling_out | :cancel | :nothing => {}
   }
 
-  if @column != asked
-      or pressed == escape
-      or pressed is "s" | "u" | "x" | "r"
-      or pressed == backspace
-      or pressed == delete {
-    @is_ruling_out = false
+  @is_ruling_out = match intent {
+    :switch_ruling_out => @can_rule_out() and not @is_ruling_out
+    :pick(_) | :cancel | :skip | :clear | :undo | :start_over => false
+    :start_typing | :go_to_suggested | :switch_lists | :step(_) | :nothing =>
+      @is_ruling_out and @column == asked
   }
+}
+
+// Until typing starts, Enter would open a comparison. A number that doesn't start it would be taken
+// as several keys, and the notebook follows one at a time.
+fn Notebook.can_follow(self, pressed: Str) -> Bool {
+  if @typed is not none or @starts_typing(pressed) { return true }
+  pressed != "\r" and not pressed.has('.') and not pressed.has(',')
 }
 
 fn shown_beside(screen: Str, pressed: Str) -> Text? {
@@ -135,9 +189,7 @@ fn Notebook.traits_pane(self) -> Text {
 }
 
 fn Notebook.species_pane(self) -> Text {
-  if @sheet.remaining(@said).is_empty() {
-    return "Every species disagrees with two answers or more."
-  }
+  if not @has_species() { return "Every species disagrees with two answers or more." }
 
   var parts = @sheet.rows_missing(@said, 0).map(row => @sheet.species[row])
   for at, row in @sheet.rows_missing(@said, 1) {
@@ -191,13 +243,8 @@ fn expect_walk_agrees(edit rng: random.Rng, sheet: Sheet, key_list: Str) {
     expect shown_beside(screen, ">")
       == if notebook.can_measure() { notebook.typed else "" } else { none }
 
-    // Enter would open a comparison, and a run of digits could answer several questions.
     pressed = typable[rng.below(typable.size)]
-    if notebook.typed is none {
-      if pressed is "\r" | "-1.10" { continue }
-      if not notebook.can_measure() and (pressed.has('.') or pressed.has(',')) { continue }
-    }
-
+    if not notebook.can_follow(pressed) { continue }
     notebook.press(pressed, screen)
     run.session.send_keys(pressed)
   }
