@@ -1,6 +1,6 @@
-import ./keyboard { down, left, right }
-import ./samples { spores }
-import ./screens { after, app_for, closed_up, practice_app, screen_after }
+import ./keyboard { click, down, home, left, right, up }
+import ./samples { septa, spores }
+import ./screens { after, app_for, closed_up, practice_app, screen_after, start }
 
 const small = """
   Species,Surface,Color,Form,Notes
@@ -37,6 +37,20 @@ test "the arrows scroll a long comparison, and each lookalike starts at the top"
 
 test "any species that remains can be compared" {
   expect closed_up(after(small, "2\t{down}{down}\r")).contains("Alpha Delta You said")
+}
+
+test "a species that's ruled out is the last lookalike" {
+  screen = closed_up(after(septa, "1{home}{down}1c{right}"))
+  expect screen.contains("Lookalike 2 of 2") and screen.contains("3 traits tell these two apart.")
+  expect screen.contains("Alpha Gamma You said │ │ a match ruled out")
+}
+
+test "a click picks the species to compare, and gives its list the arrows" {
+  var run = start(app_for(septa))
+  row = run.press("1").lines().find_where(line => line.contains("Gamma")) else panic("no Gamma")
+  expect closed_up(run.press("{click(37, row + 1)}c"))
+    .contains("Gamma Alpha You said │ │ a near miss a match")
+  expect closed_up(run.press("c{up}c")).contains("2 traits tell these two apart. │ │ Beta Alpha")
 }
 
 test "comparing changes no answer" { expect after(small, "2c1sxc") == after(small, "2") }

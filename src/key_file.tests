@@ -1,7 +1,7 @@
 import random
 import ./field { Field, Reply }
 import ./model { Sheet }
-import ./samples { spores }
+import ./samples { septa, spores }
 
 const top = "Species,Color,Surface\nExplanation,When dry.,What it grows on.\n"
 const measured_top = "Species;Spores [µm]\nExplanation;Ripe.\n"
@@ -53,6 +53,10 @@ test "what a spreadsheet adds is ignored" {
   plain = "{top}One,gray|green,bark\n"
   saved = "\u{feff}{plain},,\n".replace("\n", ",\r\n").replace(",", each(",", ";", "\t"))
   expect parse(saved) == parse(plain)
+}
+
+test "the second row's label may be plural, or in capitals" {
+  expect parse(septa.replace("Explanation", "EXPLANATIONS")) == parse(septa)
 }
 
 test "a table may start in a spreadsheet's second column" {

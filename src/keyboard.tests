@@ -1,4 +1,4 @@
-// What a terminal sends for the keys that print nothing, and for a click.
+// What a terminal sends for the keys that print nothing, and for a click or a paste.
 
 pub const up = "\x1b[A"
 pub const down = "\x1b[B"
@@ -16,3 +16,5 @@ pub const escape = "\x1b"
 
 // Columns and rows count from 1.
 pub fn click(column: Int, row: Int) -> Text { "\x1b[<0;{column};{row}M\x1b[<0;{column};{row}m" }
+
+pub fn paste(text: Str) -> Text { "\x1b[200~{text}\x1b[201~" }

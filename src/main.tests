@@ -3,7 +3,7 @@ import sockets { FakeSignals }
 import system { FakeDisk, FakeEnv, FakeLog, FakeStdin, FakeStdout }
 import unix { FakeTerminal }
 import extra/tui
-import ./samples { spores }
+import ./samples { septa, spores }
 
 with Env = FakeEnv.new(),
   Fs, Disk = FakeDisk.new(),
@@ -74,6 +74,22 @@ test "a table that can't be used is reported before the screen is taken" {
   Env.arguments = [name]
   expect main() == 1 and Stdout.out.is_empty()
   expect Log.lines.any(line => line.contains(message))
+}
+
+test "a name that's missing or repeated is refused, and so is a missing explanation" {
+  run_as_written()
+  (from, to, message) = each(
+    ("Gamma", "alpha", "line 5: the species alpha is listed twice"),
+    ("Gamma", "", "line 5: the species has no name"),
+    ("Septa", "color", "two columns are called color"),
+    ("Septa", "", "column 4 has no name in the first row"),
+    ("Count them.", "", "the trait Septa has no explanation in the second row"),
+  )
+
+  Fs.files["mine.csv"] = septa.replace(from, to).into_bytes()
+  Env.arguments = ["mine.csv"]
+  expect main() == 1 and Stdout.out.is_empty()
+  expect Log.lines == ["lichen-key: {message}"]
 }
 
 test "a measurement that can't be read is refused, with its line, trait and cell" {

@@ -1,12 +1,7 @@
 // Checks how a choice is ruled out on the main screen.
 import ./keyboard { backspace, delete, down, escape, up }
 import ./samples { colors }
-import ./screens { after, app_for, closed_up, heading, offered, panes, start, summary_on }
-
-fn title_on(screen: Str) -> Text {
-  border = screen.lines().last_where(line => line.starts_with("╭")) else panic("no question")
-  border.trim_prefix("╭ ").cut_text(" ─").0
-}
+import ./screens { after, app_for, closed_up, heading, offered, panes, start, summary_on, title_on }
 
 fn matches_on(screen: Str) -> Text { panes(screen).1.cut_text(" {heading}").0 }
 

@@ -23,6 +23,14 @@ pub const colors = """
   Epsilon,,leafy,(9-)12-16(17),
   """
 
+pub const septa = """
+  Species,Color,Form,Septa
+  Explanation,When dry.,Its shape.,Count them.
+  Alpha,gray,leafy,3
+  Beta,green,leafy,1
+  Gamma,orange,crusty,2
+  """
+
 // Builds a key from rows such as "a ab -", which have a word for each trait. Every trait has the
 // choices a, b and c, and a dash is a blank.
 pub fn key_of(rows: [Str]) -> Key {

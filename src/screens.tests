@@ -78,3 +78,9 @@ pub fn summary_on(screen: Str) -> Text {
   rest = screen.cut_text("╯\n").1 else return ""
   closed_up(rest.cut_text("╭").0)
 }
+
+// Returns the question's title.
+pub fn title_on(screen: Str) -> Text {
+  border = screen.lines().last_where(line => line.starts_with("╭")) else panic("no question")
+  border.trim_prefix("╭ ").cut_text(" ─").0
+}

@@ -1,8 +1,8 @@
 import random
 import ./field { Reply }
 import ./key_file
-import ./keyboard { backspace, down, escape, up }
-import ./samples { colors, measured, spores }
+import ./keyboard { backspace, down, end, escape, paste, up }
+import ./samples { colors, measured, septa, spores }
 import ./screens { after, app_for, frame_after, heading, offered, panes, screen_after, start }
 
 const refusal = "That isn't a number or a range."
@@ -111,6 +111,13 @@ test "Enter compares and Backspace undoes only until typing starts" {
   expect after(spores, "\r").contains("Lookalike 1 of 4")
     and after(spores, "1{backspace}\r").contains(refusal)
   expect after(spores, "14\r{down}{backspace}") == after(spores, "")
+}
+
+test "pasted text isn't added to the typing" {
+  var run = start(app_for(septa.replace("Septa", "Septa [count]")))
+  expect typing_on(run.press("{end}1{paste("-3")}")) == "1"
+  expect panes(run.press("\r")).1.starts_with("Beta {heading}")
+  expect run.app.inquiry.replies[2] == measured("1")
 }
 
 test "q and Ctrl-C quit while a measurement is typed" {

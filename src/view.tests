@@ -1,9 +1,10 @@
 import random
-import ./keyboard { backspace, down, escape, up }
+import ./keyboard { backspace, down, end, escape, home, paste, up }
 import ./model { Sheet }
+import ./samples { septa }
 import ./screens {
   after, app_for, closed_up, frame_after, heading, offered, panes, practice_app, screen_after,
-  start, summary_on,
+  start, summary_on, title_on,
 }
 
 const small = """
@@ -57,6 +58,17 @@ test "a skip moves on and rules nothing out" {
   expect screen.contains("skipped")
     and screen.contains("Suggested: Form")
     and screen.contains("4 matches")
+}
+
+test "a skip drops the question's answer, and an undo brings it back" {
+  var run = start(app_for(septa))
+  skipped = run.press("1{home}s")
+  expect panes(skipped).0.starts_with("- Color skipped") and title_on(skipped) == "Septa"
+  expect skipped.contains("3 matches, 0 near misses")
+
+  undone = run.press("u")
+  expect title_on(undone) == "Color: gray"
+  expect summary_on(undone) == "One match: Alpha. Suggested: Septa, in case an answer is wrong."
 }
 
 test "a skipped question that would expose a wrong answer is named, unless another does more" {
@@ -147,6 +159,35 @@ test "a question mark is a doubt only in a value, and no word is one" {
 
   compared = closed_up(screen_after(app, "{down}2c"))
   expect compared.contains("Lobes not recorded") and compared.contains("Delta?: Rare?")
+}
+
+test "a digit picks a choice by its place, even among numbers, unless the trait has a unit" {
+  expect offered(after(septa, end)) == "1 3 2 1 3 2"
+  expect panes(after(septa, "{end}3")).1.starts_with("Gamma {heading} Alpha Septa: 3 (you said 2)")
+
+  counted = panes(after(septa.replace("Septa", "Septa [count]"), "{end}3\r")).1
+  expect counted.starts_with("Alpha {heading}")
+  expect counted.ends_with("Gamma Septa [count]: 2 (you said 3)")
+}
+
+test "a dash is a value, and so are two words with \"or\" between them" {
+  var run = start(app_for(septa.replace("orange,crusty", "gray or green,-")))
+  expect offered(run.screen()) == "1 gray 2 green 3 gray or green"
+  expect panes(run.press("2")).1.ends_with("Gamma Color: gray or green (you said green)")
+  expect offered(run.press("{home}{down}")) == "1 leafy 2 -"
+  expect panes(run.press("1")).1 == "Beta {heading} Alpha Color: gray (you said green)"
+}
+
+test "each kind of dash spells a different value" {
+  expect offered(after("Species,Test\nExplanation,A drop.\nA,K-\nB,K–\nC,K−", ""))
+    == "1 K- 2 K– 3 K−"
+}
+
+test "pasted text neither answers nor quits" {
+  var run = start(app_for(septa))
+  first = run.screen()
+  for text in ["1", "q"] { expect run.press(paste(text)) == first }
+  expect not run.session.has_quit()
 }
 
 test "the species cursor steps over the heading" {
