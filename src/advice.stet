@@ -39,6 +39,7 @@ spec fn cell_at(key: Key, row: Int, column: Int) -> [Size] {
   if key.species[row].cells[column] is :listed(choices) { choices } else { [] }
 }
 
+// This is none unless the trait has measurements, even if its heading has a unit.
 spec fn extent_at(key: Key, column: Int) -> Span? { key.traits.get(column)?.extent }
 
 spec fn span_at(key: Key, row: Int, column: Int) -> Span? {
@@ -307,7 +308,7 @@ fn separates(key: Key, rows: [Size], column: Size) -> Bool {
 
   // If an answer separates any two of the species, it separates one of them from the first.
   if rows.is_empty() { return false }
-  if key.traits[column].extent is not none { return measuring_separates(key, rows, column) }
+  if key.traits[column].has_measurements() { return measuring_separates(key, rows, column) }
   first = key.species[rows[0]].cells[column]
   for row in rows {
     cell = key.species[row].cells[column]
@@ -382,7 +383,7 @@ fn score_measurements(key: Key, rows: [Size], column: Size, extent: Span) -> i12
 
 fn score_choices(key: Key, rows: [Size], column: Size, cells: [[Size]]) -> i128 {
   require column < key.traits.size, rows.all(row => row < key.species.size)
-  proved require key.traits[column].extent is none, cells.size == rows.size
+  proved require not key.traits[column].has_measurements(), cells.size == rows.size
   proved require every at, cell in cells { cell == cell_at(key, rows[at], column) }
   proved require every cell in cells {
     every choice in cell { choice < key.traits[column].choices.size }

@@ -153,7 +153,7 @@ pub fn App.answer(edit self, offered: Size) {
 }
 
 pub fn App.type_character(edit self, c: Char) {
-  require @question().extent is not none
+  require @question().has_measurements()
   claim @has_only_typed(old self)
 
   var typed = @typing else Typing {}

@@ -7,6 +7,9 @@ import ./measure { Span, share_a_number }
 pub data Trait { name: Text, explanation: Text, choices: List<Text>, extent: Span? = none }
   where extent is none or choices.is_empty()
 
+// A unit in the heading isn't enough: the table must also record a number for some species.
+pub fn Trait.has_measurements(self) -> Bool { @extent is not none }
+
 // Some of a trait's choices, in rising order.
 pub type Listed = List<Size> where it.size > 0 and every at in 1..it.size { it[at - 1] < it[at] }
 

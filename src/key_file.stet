@@ -43,7 +43,7 @@ type Layout { names: Size, traits: List<Size>, notes: Size? }
 // The values that one trait has had so far. Those with the same `spelling` are one choice.
 type Values {
   heading: Text,
-  is_measured: Bool,
+  has_unit: Bool,
   choices: List<Text> = [],
   positions: Map<Text, Size> = Map(),
   extent: Span? = none,
@@ -64,7 +64,7 @@ pub fn parse(saved: Str) -> Key {
   }
 
   var values = layout.traits.map(at => {
-    Values { heading: header.cells[at], is_measured: ends_with_unit(header.cells[at]) }
+    Values { heading: header.cells[at], has_unit: ends_with_unit(header.cells[at]) }
   })
 
   species = read_species(rows[2..], layout, edit values)
@@ -185,7 +185,7 @@ fn read_species(rows: [Row], layout: Layout, edit values: [Values]) -> List<Spec
 // A question mark in a value means that it's in doubt, so the cell is blank even if it has others.
 fn Values.read_cell(edit self, text: Str, line: Int) -> Cell {
   values = text.split('|').map(value => value.trim()).filter(value => is_visible(value))
-  if @is_measured {
+  if @has_unit {
     return if values.is_empty() or text.has('?') { :blank } else { @read_measurement(text, line) }
   }
 

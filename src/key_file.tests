@@ -222,7 +222,7 @@ test "a measured trait has an extent in place of choices, and its cells are kept
 
 test "a trait is measured just when its name ends with a unit in square brackets" {
   for name in ["Spores[mm]", "Spores [dry] [ mm ] ", "Spores [mm]\u{200b}", "Notes [mm]"] {
-    expect parse("Species,{name}\nExplanation,Ripe.\nOne,1-2").traits[0].extent is not none
+    expect parse("Species,{name}\nExplanation,Ripe.\nOne,1-2").traits[0].has_measurements()
   }
 
   for name in ["Spores (mm)", "Spores [mm] dry", "Spores []", "Spores [ ]", "mm]", "Spores [mm"] {
@@ -232,7 +232,7 @@ test "a trait is measured just when its name ends with a unit in square brackets
 
 test "a measured cell is blank or in doubt just as any other is" {
   key = parse("{measured_top}One;{each("", " ", "\u{200b}", "|", "?", "15-10?", "8|16 (?)")}")
-  expect key.species[0].cells == [:blank] and key.traits[0].extent is none
+  expect key.species[0].cells == [:blank] and not key.traits[0].has_measurements()
 }
 
 test "no-break spaces and invisible characters don't change a measurement" {

@@ -26,7 +26,7 @@ test "every other species is a lookalike once, in a plain model's order" (seed: 
   for column in 0..sheet.traits.size {
     first = sheet.choices(column).first()
     if first is some(value) {
-      inquiry.reply(column, if sheet.is_measured(column) { measured(value) } else { :chose(0) })
+      inquiry.reply(column, if sheet.has_unit(column) { measured(value) } else { :chose(0) })
     }
 
     said.push(if first is some(value) { :value(value) } else { :nothing })

@@ -71,7 +71,7 @@ fn random_measured_cell(edit rng: random.Rng) -> List<Text> {
   [forms[rng.below(forms.size)].replace(".", [".", ","][rng.below(2)])]
 }
 
-pub fn Sheet.is_measured(self, column: Size) -> Bool { @traits[column].ends_with("[mm]") }
+pub fn Sheet.has_unit(self, column: Size) -> Bool { @traits[column].ends_with("[mm]") }
 
 // Returns each hundredth from the least number in the text to the greatest.
 fn hundredths_in(text: Str) -> List<Int> {
@@ -127,7 +127,7 @@ fn Sheet.is_blank(self, row: Size, column: Size) -> Bool {
 
 fn Sheet.agrees(self, row: Size, column: Size, value: Str) -> Bool {
   if @is_blank(row, column) { return true }
-  if not @is_measured(column) { return @cells[row][column].has(value) }
+  if not @has_unit(column) { return @cells[row][column].has(value) }
   given = hundredths_in(value)
   hundredths_in(@cells[row][column][0]).any(number => given.has(number))
 }
@@ -180,7 +180,7 @@ pub fn Sheet.near_miss_entry(self, said: [Said], row: Size) -> Text {
 pub fn Sheet.expected_left(self, rows: [Size], column: Size) -> F64 {
   choices = @choices(column)
   if choices.is_empty() { return F64(rows.size) }
-  if @is_measured(column) { return @expected_left_by_measuring(rows, column) }
+  if @has_unit(column) { return @expected_left_by_measuring(rows, column) }
 
   var total = 0.0
   for specimen in rows {
@@ -207,7 +207,7 @@ fn Sheet.expected_left_by_measuring(self, rows: [Size], column: Size) -> F64 {
 // If a range separates two species, so does one of its numbers. Those that the table doesn't reach
 // are all alike, so the least and the greatest that can be typed stand for them.
 fn Sheet.separates(self, rows: [Size], column: Size) -> Bool {
-  if not @is_measured(column) { return @expected_left(rows, column) < F64(rows.size) - 1e-9 }
+  if not @has_unit(column) { return @expected_left(rows, column) < F64(rows.size) - 1e-9 }
   cells = @numbers(rows, column)
   (cells.flat_map(cell => copy cell) + [0, 999_999]).any(
     number => 0 < left_by(cells, number) < rows.size
@@ -265,7 +265,7 @@ pub fn Sheet.lookalikes(self, said: [Said], row: Size) -> List<Size> {
 // Counts the traits in which no one value or number would fit both species.
 fn Sheet.traits_apart(self, one: Size, other: Size) -> Int {
   up_to(@traits.size).count(column => {
-    if @is_measured(column) {
+    if @has_unit(column) {
       cells = @numbers([one, other], column)
       return cells.all(cell => not cell.is_empty())
         and cells[0].all(number => not cells[1].has(number))

@@ -265,7 +265,7 @@ fn question(edit app: App, layout: Layout) {
     look.show_rows(layout.choices)
   })
 
-  if app.question().extent is not none { typing_view.take_keys(edit app) }
+  if app.question().has_measurements() { typing_view.take_keys(edit app) }
   if app.can_rule_out() and ui.is_pressed(:char('-')) { app.switch_ruling_out() }
   if app.is_ruling_out and ui.is_pressed(:escape) { app.switch_ruling_out() }
   if has_more_choices(app) and ui.is_pressed(:char('m')) { app.offer_more_choices() }
@@ -284,7 +284,7 @@ fn question_title(app: App) -> Text {
 fn has_more_choices(app: App) -> Bool { app.question().choices.size > app.offered_choices().size }
 
 fn choice_rows(app: App, columns: Size) -> List<List<Run>> {
-  if app.question().extent is not none {
+  if app.question().has_measurements() {
     return typing_view.rows(app.typing else Typing {}, columns)
   }
 

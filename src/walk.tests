@@ -89,11 +89,11 @@ fn Notebook.step(edit self, rows: Int) {
 }
 
 fn Notebook.can_rule_out(self) -> Bool {
-  not @sheet.is_measured(@column) and @sheet.choices(@column).size >= 2
+  not @sheet.has_unit(@column) and @sheet.choices(@column).size >= 2
 }
 
 fn Notebook.can_measure(self) -> Bool {
-  @sheet.is_measured(@column) and not @sheet.choices(@column).is_empty()
+  @sheet.has_unit(@column) and not @sheet.choices(@column).is_empty()
 }
 
 fn Notebook.go_on_typing(edit self, typed: Str, pressed: Str) {

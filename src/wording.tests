@@ -96,7 +96,7 @@ fn reply_at_random(edit rng: random.Rng, sheet: Sheet) -> (Inquiry, List<Said>) 
         choice = rng.below(choices.size)
         inquiry.reply(
           column,
-          if sheet.is_measured(column) { measured(choices[choice]) } else { :chose(choice) },
+          if sheet.has_unit(column) { measured(choices[choice]) } else { :chose(choice) },
         )
         said.push(:value(choices[choice]))
       }
@@ -104,7 +104,7 @@ fn reply_at_random(edit rng: random.Rng, sheet: Sheet) -> (Inquiry, List<Said>) 
         inquiry.reply(column, :skipped)
         said.push(:skipped)
       }
-      3 if choices.size >= 2 and not sheet.is_measured(column) => {
+      3 if choices.size >= 2 and not sheet.has_unit(column) => {
         choice = rng.below(choices.size)
         inquiry.reply(column, :excluded(choice))
         said.push(:anything_but(choices[choice]))
