@@ -30,6 +30,11 @@ pub spec fn undone(inquiry: Inquiry) -> Inquiry {
   earlier
 }
 
+spec fn column_undone(inquiry: Inquiry) -> Size? {
+  var earlier = copy inquiry
+  earlier.undo()
+}
+
 // One undo gives back `before` exactly, with its own steps still to undo. A step that changes no
 // reply leaves nothing to undo.
 pub spec fn is_one_step(before: Inquiry, after: Inquiry) -> Bool {
@@ -60,6 +65,7 @@ fn with_replies(
 pub fn Inquiry.reply(edit self, column: Size, reply: Reply) {
   require column < @replies.size
   claim @key == old @key and is_one_step(old self, self)
+  claim if (old @replies)[column] != reply { column_undone(self) == column }
   claim every other in 0..@replies.size {
     @replies[other] == if other == column { reply } else { (old @replies)[other] }
   }
@@ -73,6 +79,7 @@ pub fn Inquiry.reply(edit self, column: Size, reply: Reply) {
 pub fn Inquiry.start_over(edit self) {
   claim @key == old @key and @replies.all(reply => reply is :open)
   claim is_one_step(old self, self)
+  claim if @replies != old @replies { column_undone(self) == 0 }
 
   @change_to(List.filled(@replies.size, Reply.open), 0)
 }
@@ -113,22 +120,4 @@ pub fn order_is_ignored(start: Inquiry, a: (Size, Reply), b: (Size, Reply)) -> B
   other.reply(b.0, b.1)
   other.reply(a.0, a.1)
   one.has_same_result(other)
-}
-
-pub fn undo_leaves_no_trace(start: Inquiry, column: Size, reply: Reply) -> Bool {
-  require column < start.replies.size, start.replies[column] != reply
-  claim result
-
-  var changed = copy start
-  changed.reply(column, reply)
-  changed.undo() == column and changed.has_same_result(start) and changed.history == start.history
-}
-
-pub fn starting_over_can_be_undone(start: Inquiry) -> Bool {
-  require start.replies.any(reply => reply is not :open)
-  claim result
-
-  var changed = copy start
-  changed.start_over()
-  changed.undo() is not none and changed.has_same_result(start) and changed.history == start.history
 }
