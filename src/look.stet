@@ -13,6 +13,12 @@ pub const theme = ui.Theme { inactive_selection: Style {} }
 
 const max_unbroken = 30
 
+pub fn text_rows(text: Str, columns: Size) -> Size { tui.wrap([Run { text }], columns).size }
+
+pub fn indented(columns: Size, text: Str, style: Style, height: ui.Length = :auto) {
+  ui.column(height: height, padding: (columns, 0), () => ui.text(text, style: style))
+}
+
 // Puts a key beside what it does. No-break spaces keep a short entry on one line.
 fn entry_runs(pressed: Str, meaning: Str) -> List<Run> {
   space = if meaning.char_count() <= max_unbroken { "\u{a0}" } else { " " }
