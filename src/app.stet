@@ -113,6 +113,8 @@ fn page_size(choices: [Text]) -> Size {
   page.size
 }
 
+pub fn App.has_more_choices(self) -> Bool { @question().choices.size > @offered_choices().size }
+
 pub fn App.offer_more_choices(edit self) {
   claim @inquiry == old @inquiry and @is_ruling_out == old @is_ruling_out
 

@@ -6,6 +6,7 @@ import ./screens {
   after, app_for, closed_up, frame_after, heading, offered, panes, practice_app, screen_after,
   start, summary_on, title_on,
 }
+import ./wording
 
 const small = """
   Species,Surface,Color,Form
