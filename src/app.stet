@@ -4,6 +4,7 @@ import ./inquiry { Inquiry, is_one_step, undone }
 import ./key { Key, Trait }
 import ./lookalikes
 import ./measure
+import ./species_list { Place }
 import ./typing { Typing }
 import ./wording
 
@@ -21,9 +22,6 @@ pub data Comparison { row: Size, others: List<Size>, at: Size = 0 } where at < o
 
 pub type Screen = key | comparison(Comparison) | explanation | help
 
-// A reply or an undo sends the list of species to its top, where it stays until the user moves it.
-pub type Scroll = going_to_top | at_top | moved
-
 pub type App {
   pub readonly source: Source,
   pub readonly inquiry: Inquiry,
@@ -33,9 +31,7 @@ pub type App {
   pub readonly first_choice: Size = 0,       // the choice that the key 1 stands for
   pub readonly typing: Typing? = none,       // a measurement that isn't entered yet
   pub readonly is_ruling_out: Bool = false,  // whether a digit answers "not" its choice
-  pub species_cursor: Size = 0,              // a position in the field's rows
-  pub is_on_species: Bool = false,           // whether that list has the arrows, unless empty
-  pub species_scroll: Scroll = :at_top,
+  pub species_place: Place = Place.new(),
 }
   claim @column < @inquiry.key.traits.size
   claim @first_choice == 0 or @first_choice < @inquiry.key.traits[@column].choices.size
@@ -238,7 +234,7 @@ pub fn App.start_over(edit self) {
 pub fn App.compare(edit self) {
   claim @is_in_place(old self)
 
-  row = @inquiry.field.rows().get(@species_cursor) else return
+  row = @inquiry.field.rows().get(@species_place.cursor) else return
   others = lookalikes.of(@inquiry, row)
   if not others.is_empty() { @screen = :comparison(Comparison { row, others }) }
 }
@@ -286,7 +282,6 @@ fn App.change_to(edit self, take inquiry: Inquiry) {
 
   @summary = wording.summary(inquiry)
   @inquiry = inquiry
-  @species_cursor = 0
-  @species_scroll = :going_to_top
+  @species_place.go_to_top()
   @is_ruling_out = false
 }

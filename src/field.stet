@@ -125,6 +125,8 @@ pub fn Field.of(key: Key, replies: [Reply]) -> Field {
   Field { matches, near_misses }
 }
 
+pub fn Field.size(self) -> Size { @matches.size + @near_misses.size }
+
 // Returns the rows of both groups, with the matches first.
 pub fn Field.rows(self) -> List<Size> {
   claim result.size == @matches.size + @near_misses.size

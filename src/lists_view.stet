@@ -5,46 +5,55 @@ import ./app { App }
 import ./inquiry { Inquiry }
 import ./look
 import ./near_miss_view { Pane }
+import ./species_list { Item, Place }
 import ./wording
 
 // A list that isn't drawn forgets how far it was scrolled, so these are always drawn, with no
 // height while something else is shown. `rows` is the room inside each when they're shown.
 pub fn show(edit app: App, rows: Size, is_shown: Bool) {
-  // A list that's hidden or empty gives up the focus, so it's handed back when that reappears.
-  // Locked ones lack it too.
-  has_species = app.inquiry.field.matches.size + app.inquiry.field.near_misses.size > 0
-  if ui.has_changed("lists shown", "{is_shown} {has_species}") {
-    if is_shown {
-      ui.focus(if app.is_on_species and has_species { "species" } else { "traits" })
-    }
-  } else if is_shown and has_species and app.typing is none {
-    app.is_on_species = ui.has_focus("species")
-  }
-
+  track_arrows(edit app, is_shown)
   ui.row(height: if is_shown { :fill } else { :fixed(0) }, () => {
-    ui.panel("Traits", width: :percent(42), () => traits(edit app, is_shown))
+    ui.panel("Traits", width: :percent(42), () => {
+      if traits(app.inquiry, app.column, is_shown) is some(column) {
+        // With no species the traits have the focus anyway, so it can't show that they were chosen.
+        app.species_place.set_has_arrows(false)
+        app.ask(column)
+      }
+    })
+
     field = app.inquiry.field
     counts = "{wording.matches(field.matches.size)}, {wording.near_misses(field.near_misses.size)}"
-    ui.panel("Species: {counts}", width: :fill, () => {
-      ui.with_size((columns, _) => species(edit app, Pane { columns, rows }, is_shown))
-    })
+    ui.panel("Species: {counts}", width: :fill, () => ui.with_size((columns, _) => {
+      species(app.inquiry, edit app.species_place, Pane { columns, rows }, is_shown)
+    }))
   })
 }
 
-fn traits(edit app: App, takes_focus: Bool) {
-  count = app.inquiry.replies.size
+// The focus shows which list has the arrows, except that a list loses it while it's hidden, empty
+// or locked. So it's handed back when the list reappears.
+fn track_arrows(edit app: App, is_shown: Bool) {
+  has_species = app.inquiry.field.size() > 0
+  if ui.has_changed("lists shown", "{is_shown} {has_species}") {
+    if is_shown {
+      ui.focus(if app.species_place.has_arrows and has_species { "species" } else { "traits" })
+    }
+  } else if is_shown and has_species and app.typing is none {
+    app.species_place.set_has_arrows(ui.has_focus("species"))
+  }
+}
+
+// Returns the trait that the user has just moved to or clicked, if any.
+fn traits(inquiry: Inquiry, asked: Size, takes_focus: Bool) -> Size? {
   var is_clicked = false
-  selected = ui.list("traits", count, app.column, takes_focus, column => {
-    trait_line(app.inquiry, column)
+  selected = ui.list("traits", inquiry.replies.size, asked, takes_focus, column => {
+    trait_line(inquiry, column)
     ui.on_event(event => {
       if event is :mouse(mouse) and mouse.act is :press(:left) { is_clicked = true }
       false  // The list needs the click too.
     })
   })
 
-  // With no species the traits have the focus anyway, so it can't show that the user chose them.
-  if is_clicked or selected != app.column { app.is_on_species = false }
-  app.ask(selected)
+  if is_clicked or selected != asked { selected } else { none }
 }
 
 fn trait_line(inquiry: Inquiry, column: Size) {
@@ -63,42 +72,26 @@ fn trait_line(inquiry: Inquiry, column: Size) {
   })
 }
 
-// The list has the matches, then a heading, and then the near misses.
-fn species(edit app: App, pane: Pane, takes_focus: Bool) {
-  field = app.inquiry.field
-  heading = field.matches.size
-  count = heading + if field.near_misses.is_empty() { 0 } else { 1 + field.near_misses.size }
+fn species(inquiry: Inquiry, edit place: Place, pane: Pane, takes_focus: Bool) {
+  field = inquiry.field
+  count = species_list.item_count(field)
   if count == 0 {
     return ui.text("Every species disagrees with two answers or more.")
   }
 
-  before = app.species_cursor + if app.species_cursor >= heading { 1 } else { 0 }
-  starts_with_heading = heading == 0 and app.species_scroll is not :moved and pane.rows > 0
-  after = ui.list("species", count, before, takes_focus, item => {
-    // The cursor's entry is kept in sight, and mustn't push the heading out.
-    rows = if starts_with_heading and item == 1 { pane.rows - 1 } else { pane.rows }
-    species_line(app.inquiry, item, Pane { ..pane, rows })
+  selected = ui.list("species", count, place.position(field), takes_focus, position => {
+    rows = place.max_rows(field, position, pane.rows)
+    species_item(inquiry, species_list.item_at(field, position), Pane { ..pane, rows })
   })
 
-  if app.species_scroll is :going_to_top {
-    ui.scroll_to("species", 0)
-    app.species_scroll = :at_top
-  } else if after != before {
-    app.species_scroll = :moved
-  }
-
-  // The cursor steps over the heading.
-  is_past_heading = after > heading or (after == heading and before > heading and heading > 0)
-  app.species_cursor = if is_past_heading { after - 1 } else { after }
+  if place.is_going_to_top() { ui.scroll_to("species", 0) }
+  place.follow(field, selected)
 }
 
-fn species_line(inquiry: Inquiry, item: Size, pane: Pane) {
-  heading = inquiry.field.matches.size
-  if item < heading {
-    look.indented(1, inquiry.key.species[inquiry.field.matches[item]].name, look.strong)
-  } else if item == heading {
-    ui.label("── if one answer is wrong ──", style: look.dim, align: :center)
-  } else {
-    near_miss_view.show(inquiry, inquiry.field.near_misses[item - heading - 1], pane)
+fn species_item(inquiry: Inquiry, item: Item, pane: Pane) {
+  match item {
+    :matching(row) => look.indented(1, inquiry.key.species[row].name, look.strong)
+    :heading => ui.label("── if one answer is wrong ──", style: look.dim, align: :center)
+    :near_miss(miss) => near_miss_view.show(inquiry, miss, pane)
   }
 }

@@ -106,13 +106,13 @@ test "a spell of being too small leaves the arrows with their list" (seed: u64) 
   var rng = random.new(seed), run = start(random_app(edit rng))
   for _ in 0..10 {
     _ = run.press(random_move(edit rng))
-    before = (run.session.focused_name(), run.app.column, run.app.species_cursor)
+    before = (run.session.focused_name(), run.app.column, run.app.species_place.cursor)
     run.session.resize((rng.below(100), rng.below(11)))
     _ = run.screen()
     run.fidget(edit rng)
     run.session.resize((80, 24))
     _ = run.screen()
-    expect (run.session.focused_name(), run.app.column, run.app.species_cursor) == before
+    expect (run.session.focused_name(), run.app.column, run.app.species_place.cursor) == before
   }
 }
 

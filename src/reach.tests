@@ -25,7 +25,7 @@ fn expect_each_is_reached(edit run: Run, entries: [(Size, Text)]) {
     frame = run.frame()
     expect panes(frame.text()).1.contains(entry)
     expect selected_text(frame) == entry
-    expect run.app.inquiry.field.rows()[run.app.species_cursor] == row
+    expect run.app.inquiry.field.rows()[run.app.species_place.cursor] == row
 
     // At the last entry this goes down once more, which should do nothing.
     run.session.send_keys(if step < entries.size { down } else { up })

@@ -113,5 +113,5 @@ test "the heading is in sight even if the answer's summary made the terminal too
   run.session.resize((80, each(12, 24)))
   expect panes(run.screen()).1.starts_with("{heading} S1 Length [mm]: 1 (you")
   _ = run.press(down)
-  expect run.app.species_cursor == 1
+  expect run.app.species_place.cursor == 1
 }

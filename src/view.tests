@@ -223,7 +223,7 @@ test "no keys, clicks or resizing cause a panic, on any table" (seed: u64) {
   }
 
   _ = run.frame()
-  expect run.app.species_cursor < max(run.app.inquiry.field.rows().size, 1)
+  expect run.app.species_place.cursor < max(run.app.inquiry.field.rows().size, 1)
 }
 
 test "a screen of any size can be drawn" (columns: u8, rows: u8) {
