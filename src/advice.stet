@@ -28,8 +28,13 @@ pub spec fn can_separate(key: Key, rows: [Size], column: Int) -> Bool {
     }
   }
 
+  a_choice_can_separate(key, rows, column, except: none)
+}
+
+spec fn a_choice_can_separate(key: Key, rows: [Size], column: Int, except: Size?) -> Bool {
   0 <= column < key.traits.size and any choice in 0..key.traits[column].choices.size {
-    (any row in rows { accepts(key, row, column, choice) })
+    except != choice
+      and (any row in rows { accepts(key, row, column, choice) })
       and (any row in rows { not accepts(key, row, column, choice) })
   }
 }
@@ -240,15 +245,7 @@ pub fn useful_skips(key: Key, replies: [Reply], field: Field) -> List<Size> {
 spec fn is_worth_answering_plainly(key: Key, replies: [Reply], rows: [Size], column: Int) -> Bool {
   0 <= column < min(replies.size, key.traits.size)
     and replies[column] is :excluded(excluded)
-    and others_can_separate(key, rows, column, excluded)
-}
-
-spec fn others_can_separate(key: Key, rows: [Size], column: Int, excluded: Int) -> Bool {
-  0 <= column < key.traits.size and any choice in 0..key.traits[column].choices.size {
-    choice != excluded
-      and (any row in rows { accepts(key, row, column, choice) })
-      and (any row in rows { not accepts(key, row, column, choice) })
-  }
+    and a_choice_can_separate(key, rows, column, except: excluded)
 }
 
 // Returns the first question whose "not" leaves a plain answer that can separate these species.
@@ -261,70 +258,77 @@ pub fn first_to_answer_plainly(key: Key, replies: [Reply], rows: [Size]) -> Size
   }
 
   for column, reply in replies {
-    if reply is :excluded(choice) and others_separate(key, rows, column, choice) { return column }
+    if reply is :excluded(choice) and choosing_separates(key, rows, column, except: choice) {
+      return column
+    }
   }
 
   none
-}
-
-fn others_separate(key: Key, rows: [Size], column: Size, excluded: Size) -> Bool {
-  require column < key.traits.size, rows.all(row => row < key.species.size)
-  claim result == others_can_separate(key, rows, column, excluded)
-
-  if rows.is_empty() { return false }
-  first = key.species[rows[0]].cells[column]
-  for row in rows {
-    cell = key.species[row].cells[column]
-    if differ_apart_from(key.traits[column], first, cell, excluded) { return true }
-  }
-
-  false
-}
-
-fn differ_apart_from(owner: Trait, a: Cell, b: Cell, excluded: Size) -> Bool {
-  proved require a.belongs_to(owner), b.belongs_to(owner)
-  claim result == any choice in 0..owner.choices.size {
-    choice != excluded and allows(a, choice) != allows(b, choice)
-  }
-
-  if a == b { return false }
-
-  // Many cells may differ in just the excluded choice, so they mustn't each take a pass over all.
-  if a is :listed(in_a) and b is :listed(in_b) {
-    return in_a.any(choice => choice != excluded and not allows(b, choice))
-      or in_b.any(choice => choice != excluded and not allows(a, choice))
-  }
-
-  for choice in 0..owner.choices.size {
-    if choice != excluded and allows(a, choice) != allows(b, choice) { return true }
-  }
-
-  false
 }
 
 fn separates(key: Key, rows: [Size], column: Size) -> Bool {
   require column < key.traits.size, rows.all(row => row < key.species.size)
   claim result == can_separate(key, rows, column)
 
+  if key.traits[column].has_measurements() {
+    measuring_separates(key, rows, column)
+  } else {
+    choosing_separates(key, rows, column, except: none)
+  }
+}
+
+// `except` is a choice that isn't to be counted, such as one that's been ruled out.
+fn choosing_separates(key: Key, rows: [Size], column: Size, except: Size?) -> Bool {
+  proved require column < key.traits.size, every row in rows { row < key.species.size }
+  claim result == a_choice_can_separate(key, rows, column, except)
+
   // If an answer separates any two of the species, it separates one of them from the first.
   if rows.is_empty() { return false }
-  if key.traits[column].has_measurements() { return measuring_separates(key, rows, column) }
   first = key.species[rows[0]].cells[column]
   for row in rows {
     cell = key.species[row].cells[column]
-    if cell == first { continue }
-    for choice in 0..key.traits[column].choices.size {
-      if allows(cell, choice) != allows(first, choice) { return true }
-    }
+    if cell != first and cells_differ(key.traits[column], first, cell, except) { return true }
+  }
+
+  false
+}
+
+fn cells_differ(owner: Trait, a: Cell, b: Cell, except: Size?) -> Bool {
+  proved require a.belongs_to(owner), b.belongs_to(owner)
+  claim result == any choice in 0..owner.choices.size {
+    except != choice and allows(a, choice) != allows(b, choice)
+  }
+
+  // Many cells may differ in just that one choice, so they mustn't each take a pass over all.
+  if a is :listed(in_a) and b is :listed(in_b) { return lists_differ(in_a, in_b, except) }
+  for choice in 0..owner.choices.size {
+    if except != choice and allows(a, choice) != allows(b, choice) { return true }
+  }
+
+  false
+}
+
+// It goes along both together, to stop at the first difference even if one list has all of the
+// other.
+fn lists_differ(a: [Size], b: [Size], except: Size?) -> Bool {
+  claim result
+    == ((any choice in a { except != choice and not b.has(choice) })
+      or any choice in b { except != choice and not a.has(choice) })
+
+  for at in 0..max(a.size, b.size) {
+    if a.get(at) is some(choice) and except != choice and not b.has(choice) { return true }
+    if b.get(at) is some(choice) and except != choice and not a.has(choice) { return true }
   }
 
   false
 }
 
 fn measuring_separates(key: Key, rows: [Size], column: Size) -> Bool {
-  proved require extent_at(key, column) is not none, rows.size > 0
+  proved require extent_at(key, column) is not none
   proved require every row in rows { row < key.species.size }
   claim result == can_separate(key, rows, column)
+
+  if rows.is_empty() { return false }
 
   // An answer may lie outside all that the table records, and a blank agrees with it even then.
   first = key.species[rows[0]].cells[column].span() else any_number
