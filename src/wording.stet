@@ -2,6 +2,7 @@
 import extra/tui
 import ./advice
 import ./field { NearMiss, Reply }
+import ./hints
 import ./inquiry { Inquiry }
 import ./key { Key }
 
@@ -96,7 +97,7 @@ fn verdict(inquiry: Inquiry) -> Text {
   match found {
     [] => "No species matches every answer."
     [row] => "One match: {shortened(key.species[row].name)}."
-    _ if advice.first_to_answer_plainly(key, inquiry.replies, found) is some(column) =>
+    _ if hints.first_to_answer_plainly(key, inquiry.replies, found) is some(column) =>
       "A plain answer to {hinted_name(key, column)} could separate these {matches(found.size)}."
     else => "Nothing left can separate these {matches(found.size)}."
   }
@@ -117,7 +118,7 @@ fn dead_end(inquiry: Inquiry) -> Text {
 
 fn skipped_hint(inquiry: Inquiry) -> Text {
   key = inquiry.key.value
-  useful = advice.useful_skips(key, inquiry.replies, inquiry.field)
+  useful = hints.useful_skips(key, inquiry.replies, inquiry.field)
   if useful.is_empty() { return "" }
 
   var names = useful.first_items(max_named).map(column => hinted_name(key, column)).join(", ")
