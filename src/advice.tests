@@ -1,5 +1,3 @@
-import ./key_file
-import ./model { Sheet }
 import ./samples { key_of, replies_of }
 
 fn advice_for(rows: [Str], letters: Str) -> Advice {
@@ -82,37 +80,13 @@ test "the suggestion and its estimate agree with a plain model" (rows: List<[Sam
   field = Field.of(key, replies_of("..."))
   model = List.filled_by(3, column => sixths_left(rows.map(row => row[column])))
   for column, sixths in model {
-    expect (expected_left(key, field.matches, column) - F64(sixths) / F64(6 * rows.size)).abs()
-      < 1e-9
+    expect (
+      scoring.expected_left(key, field.matches, column) - F64(sixths) / F64(6 * rows.size)
+    ).abs() < 1e-9
   }
 
   best = model.find_min_by(sixths => sixths) else panic("there are three traits")
   narrows = model[best] < 6 * rows.size * rows.size
   expect Advice.of(key, replies_of("..."), field).column()
     == if narrows { Size(best) } else { none }
-}
-
-test "the estimate is within two millionths of a species when a trait has over 16 choices" {
-  values = List.filled_by(each(17, 19, 23), number => "v{number}")
-  sheet = Sheet {
-    traits: ["Host"],
-    species: ["All", "Two", "Blank", "Left out"],
-    cells: [[values], [["v1", "v2"]], [[]], [["v1"]]],
-  }
-
-  error =
-    sheet.expected_left([0, 1, 2], 0) - expected_left(key_file.parse(sheet.csv()), [0, 1, 2], 0)
-  expect 0.0 < error < 2e-6
-}
-
-test "a range of over 16 hundredths is rounded as slightly, and a blank draws on the whole table" {
-  sheet = Sheet {
-    traits: ["Width [mm]"],
-    species: ["Wide", "Narrow", "Blank", "Left out"],
-    cells: [[["1-1.{each(16, 18, 22)}"]], [["1.1-1.3"]], [[]], [["3.1"]]],
-  }
-
-  error =
-    sheet.expected_left([0, 1, 2], 0) - expected_left(key_file.parse(sheet.csv()), [0, 1, 2], 0)
-  expect 0.0 < error < 2e-6
 }

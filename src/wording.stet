@@ -1,10 +1,10 @@
 // Puts the state of an inquiry into words.
 import extra/tui
-import ./advice
 import ./field { NearMiss, Reply }
 import ./hints
 import ./inquiry { Inquiry }
 import ./key { Key }
+import ./scoring
 
 // How many skipped traits the summary names. A longer list would push the species off the screen.
 const max_named = 3
@@ -66,7 +66,7 @@ pub fn summary(inquiry: Inquiry) -> Text {
   found = inquiry.field.matches
   match inquiry.advice {
     :narrow(column) => {
-      left = advice.expected_left(key, found, column).to_fixed(1)
+      left = scoring.expected_left(key, found, column).to_fixed(1)
       name = shortened(key.traits[column].name)
       "Suggested: {name}. It should leave about {left} of {matches(found.size)}."
     }

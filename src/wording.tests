@@ -135,7 +135,7 @@ fn expect_summary_agrees(edit rng: random.Rng) {
 
   if sheet.best_question(said, found) is some(column) {
     left = sheet.expected_left(found, column)
-    expect (advice.expected_left(inquiry.key.value, found, column) - left).abs() < 1e-9
+    expect (scoring.expected_left(inquiry.key.value, found, column) - left).abs() < 1e-9
 
     // A tie may round either way.
     expect [left - 1e-9, left + 1e-9].any(

@@ -1,5 +1,5 @@
 // Why `score_measurements` equals `total_left`, and what that can be at most.
-part of advice
+part of scoring
 
 // For numbers in the extent, it makes no difference if each blank is replaced by the extent.
 proof fn average_from_spans(

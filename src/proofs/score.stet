@@ -2,7 +2,7 @@
 //
 // An answer leaves the species that list it, and the blanks. So each specimen's average is its
 // share of the first kind, which comes from the tally, plus all of the second.
-part of advice
+part of scoring
 
 spec fn blanks_in(key: Key, rows: [Size], column: Int) -> Int {
   rows.count(row => cell_at(key, row, column).size == 0)
@@ -134,7 +134,7 @@ proof fn average_is_at_most_all(key: Key, rows: [Size], column: Size, specimen: 
 
 // A question that can't separate the species leaves them all, and none leaves more. So nothing is
 // lost by scoring only those that can.
-proof fn only_separating_narrows(key: Key, rows: [Size], column: Size) {
+pub proof fn only_separating_narrows(key: Key, rows: [Size], column: Size) {
   require column < key.traits.size
   claim total_left(key, rows, column) <= rows.size * mean(rows.size, 1)
   claim can_separate(key, rows, column)
