@@ -1,37 +1,98 @@
 # A forgiving lichen key
 
-Identify a lichen in the terminal by answering traits in any order. The key suggests the next
-question, and leaves room for one wrong answer: a species that disagrees with just one answer stays
-in a dimmer second group, the *near misses*, with the disagreement named.
+This key helps you identify a lichen in the terminal. You answer questions about your specimen in any
+order, and it lists the species that fit and suggests what to look at next. It also leaves room for
+one wrong answer. The species that agree with every answer are the *matches*. Those that disagree with
+just one stay in a dimmer second group, the *near misses*, with the disagreement named.
 
-    stet build             # builds tmp/main
-    tmp/main               # practice on an invented set, which has no real lichens
-    tmp/main mine.csv      # open your own table
+The key comes with no real lichens, so you give it a table of your own. Run `stet build` once to build
+it as `tmp/main`. If you run that without a table, you can practice on an invented set.
 
+## Identifying a specimen
+Save this invented table as `mine.csv`, and run `tmp/main mine.csv`.
+
+    Species,Color,Form,Grows on
+    Explanation,The color when dry.,Leafy lifts off and crusty doesn't.,What it was attached to.
+    Alpha,gray,crusty,rock
+    Beta,green,leafy,bark
+    Gamma,orange,leafy,rock
+    Delta,orange|yellow,crusty,
+
+Suppose that you hold a Beta, but in poor light you take its green for gray.
+
+1. The key asks about Color. Press `1` for gray. Alpha is now the one match, but the summary goes on:
+   "Suggested: Form, in case an answer is wrong."
+2. Press `2` for leafy. Nothing matches both answers, and Alpha, Beta and Gamma are near misses.
+3. The key asks what it grows on. Press `2` for bark. Despite the wrong answer, Beta is the one species
+   left, and the key shows what to check. You see this, with more empty rows in the lists:
+
+```
+ Lichen key: mine.csv
+╭ Traits ───────────────────────╮╭ Species: 0 matches, 1 near miss ────────────╮
+│✓ Color                   gray ││        ── if one answer is wrong ──         │
+│✓ Form                   leafy ││ Beta                                        │
+│✓ Grows on                bark ││   Color: green (you said gray)              │
+╰───────────────────────────────╯╰─────────────────────────────────────────────╯
+ No species matches every answer. One near miss remains.
+╭ Grows on: bark ──────────────────────────────────────────────────────────────╮
+│ What it was attached to.                                                     │
+│ 1 rock  2 bark                                                               │
+╰──────────────────────────────────────────────────────────────────────────────╯
+ ↑↓ move  s skip  u undo  n suggested  e explain  c compare  ? help  q quit
+```
+
+4. In better light, you see that it's green. Press `Home` to go back to Color, and `2` for green. The
+   summary says "One match: Beta. No other species remains." Press `q` to quit.
+
+## The keys
 | Key | What it does |
 |-|-|
 | 1 to 9 | Answer, or change an answer. If the choices are many or long, m shows more |
 | -, then 1 to 9 | [Rule a choice out](#ruling-a-choice-out), as in "not orange" |
 | A number, then Enter | Answer with a [measurement](#measurements) |
-| ↑ ↓, Tab | Move through the traits, or switch to the species |
+| ↑ ↓, Home, End | Move through the traits or the species. Tab switches between them |
 | n | Go to the suggested question |
 | s | Skip the question, so that it isn't suggested. You can still answer it |
-| u, x | Take back the last step, or this question's answer |
+| u or Backspace | Take back the last step, even starting over |
+| x or Delete | Take back this question's answer or skip |
 | e | Read a long explanation in full |
-| c | Compare a species with its lookalikes, and step through them with ← → |
-| r, ?, q | Start over, help, quit |
+| c or Enter | Compare a species with its lookalikes, and step through them with ← → |
+| r, ?, q | Start over, get help or quit. Answers aren't saved when you quit |
 
-Starting over can be undone. Answers aren't saved when the program ends.
+An answer or a skip moves on to the suggested question. That's the *open* one, neither answered nor
+skipped, that's expected to leave the fewest matches. If none can separate the matches, the near misses
+are counted too, so that a wrong answer can come to light. A tie goes to the first in the table. The
+summary below the lists says when nothing is left to ask, and names skipped questions that could help.
 
-When no open question can separate the matches, the summary names any skipped ones that could. Failing
-that, it names those that could expose a wrong answer. Each reply or undo sends the list of species
-back to its top. While no species remain, the arrows work on the traits. The species get them back when
-they return, if they had them, unless you've meanwhile moved through the traits or clicked one.
+Very long values are cut short on the main screen, and comparing species shows them in full. If the
+terminal is too small, the key says so, and you can only enlarge it or quit. A terminal of 80 by 24 has
+room for any table.
 
-If the terminal lacks room for the question, its choices, the summary and three rows of each list,
-the key says that it's too small, and you can only enlarge it or quit.
-At 80 by 24 or larger, that message never appears, whatever the table.
-A choice that's wider than 300 columns is offered cut short, and comparing species shows it in full.
+## What to watch out for
+- **Pressing s on an answered question drops its answer.** Press u to bring it back.
+- **Choices that are numbers look like their digits.** A trait Septa with the values 3, 1 and 2 is
+  offered as `1 3  2 1  3 2`, so pressing 3 answers 2. It's better to give a count a unit, as in
+  `Septa [count]`. Then you type the count itself and press Enter.
+- **`-` and `gray or green` are values like any other,** and so are `n/a` and `unknown`. Answering
+  green counts against a species whose cell has one of them. Write `gray|green` for a species that
+  varies, and leave the cell blank if you don't know.
+- **Each kind of dash spells a different value.** `K-` with a hyphen, `K–` with an en dash and `K−`
+  with a minus sign are three choices, so keep to one kind.
+- **Pasted text is ignored,** even while you type a measurement. If you type `12`, paste a dash and
+  type `14`, you get 1214.
+
+## Your own table
+Lay out a spreadsheet like the table above, and save it as CSV in UTF-8, with commas, semicolons or
+tabs. [The practice set](src/invented-practice-set.csv) is a longer example.
+
+- The first row names the traits, and the second explains each. Every other row is a species.
+- Put `|` between the values of a species that varies. Case doesn't matter, but spelling does.
+- Leave a cell blank, or write `?`, if you don't know. A blank doesn't mean "no", so write that out.
+- A value with a `?` anywhere in it, such as `gray?`, `bark (?)` or `??`, is in doubt. Its whole cell
+  is read as blank, and it isn't offered as a choice, though the cell's other values are. A `?` means
+  nothing special in a name, an explanation or a note, and the full-width `？` never does.
+- Soft hyphens, which text from a web page or a PDF can have unseen, are ignored.
+- You may add a column called Notes. It's shown when species are compared.
 
 ## Ruling a choice out
 If you can't tell gray from green, but you're sure that it isn't orange, press `-` and then orange's
@@ -47,28 +108,6 @@ It's one answer like any other. It replaces the question's earlier reply, even a
 takes it back. The question then counts as answered, and suggestions assume ordinary answers to the
 rest. If none of those can separate the matches, but one of this question's other choices would, the
 summary says "A plain answer to Color could separate these 2 matches."
-
-## Your own table
-Save a spreadsheet as CSV in UTF-8, with commas, semicolons or tabs. This one is invented too:
-
-    Species,Form,Color,Grows on,Notes
-    Explanation,Leafy lifts off and crusty doesn't.,The color when dry.,What it was attached to.,
-    First example,leafy,gray,bark,
-    Second example,leafy,orange|yellow,bark|rock,Common by the sea.
-    Third example,crusty,gray,,
-
-- The first row names the traits, and the second explains each. Every other row is a species.
-- Put `|` between the values of a species that varies. Case doesn't matter, but spelling does.
-- Leave a cell blank, or write `?`, if you don't know. A blank doesn't mean "no", so write that out.
-- A value with a `?` anywhere in it, such as `gray?`, `bark (?)` or `??`, is in doubt. Its whole cell
-  is read as blank, and it isn't offered as a choice, though the cell's other values are. A `?` means
-  nothing special in a name, an explanation or a note.
-- Only a plain `?` marks a doubt, and not the full-width `？`. `n/a`, `unknown` and every other word
-  are values, since a table may mean them, so a different answer counts against their species.
-- Soft hyphens, which pasted text can have unseen, are ignored.
-- A column called Notes is optional. It's shown when species are compared.
-
-[The practice set](src/invented-practice-set.csv) is a longer example.
 
 ## Measurements
 A trait is measured if its name ends with a unit in square brackets. Units aren't converted.
@@ -96,105 +135,39 @@ A digit, a point or a comma starts the typing. From then on, every printable cha
 quits, is added and shown, up to 20 in all. Enter accepts a number or a range in any form that a cell
 may have, such as `12 – 14` or `10-15(18)`. Anything else, such as `12 to 14` or `14?`, stays for you
 to correct. Backspace erases, and Esc drops the typing and keeps any earlier reply. Other keys and
-clicks do nothing meanwhile, apart from the terminal's own Ctrl-C, Ctrl-Z and Ctrl-L. Pasted text is
-ignored.
+clicks do nothing meanwhile, apart from the terminal's own Ctrl-C, Ctrl-Z and Ctrl-L.
 
 In a comparison, two ranges tell their species apart if they have no number in common. They're the
 same if both ends are equal, and otherwise partly shared.
 
 ## What's proved
-These hold for every table and every set of answers. The proofs start from the table as it was read,
-and don't rule out a panic. They say what each action does, such as answering or undoing. Which
-actions a key or a click sets off, and what's then drawn, are only tested.
+These hold for every table, as it was read, and every set of answers. They don't rule out a crash.
 
-**Which species remain**
 - One wrong answer never loses the right lichen, as long as the table's row is true of your specimen.
-  An answer about a trait that's blank for a species never changes where that species stands. Both
-  hold for measurements, however far off, and for choices that are ruled out.
-- Ruling a choice out counts against exactly the species that have that value and no other.
-- A measurement disagrees with a recorded range exactly when they share no number. One that touches
-  it, even at its very end, never counts against the species.
-- The matches are exactly the species that disagree with no answer. The near misses are exactly
-  those that disagree with one, and each is paired with that answer. No species is listed twice,
-  and each group is in the table's order.
+- A blank never counts against a species. A "not" does so exactly when the species has that value and
+  no other, and a measurement exactly when it shares no number with the species' range.
+- The matches are exactly the species that disagree with no answer. The near misses are exactly those
+  that disagree with one, and each is paired with that answer. Each group is in the table's order.
 - The same answers and skips give the same species and the same suggestion, in any order.
-
-**What's suggested**
-
-A question is *open* until it's answered or skipped. A "not" counts as its answer, even if the other
-choices could still separate the species.
-- Of the open questions that can separate the matches, the one that's suggested is expected to leave
-  the fewest, as NOTES.md defines that. If none can, the matches and near misses are taken together.
-  A tie goes to the first in the table.
-- There's no suggestion exactly when no open question can separate the species that remain.
-- The skipped questions that count as able to help are exactly those that can separate the matches,
-  or if there are none, the matches and near misses together.
-- A "not" counts as worth a plain answer exactly when one of its question's other choices would count
-  against one match and not another. The first such question in the table is the one that's found.
-- The expected numbers that are compared are exact, unless a cell allows over 16 choices or
-  hundredths. Then they may be low, by less than two millionths of a species. A blank measurement is
-  taken to lie between the trait's least and greatest numbers, and finding those is only tested.
-- The summary below the species is never out of date. What it says is only tested, including its
-  estimate, that it names those questions, and "Nothing left can separate".
-
-**Answering and taking back**
-- Picking a choice records it for the question being asked, or "not" that choice while ruling out.
-  Answering, skipping or clearing changes no other question's reply, and moving about changes none.
-- Each undo takes back exactly one answer, skip, clearing or fresh start, and restores the replies,
-  the species and the suggestion. One that changed nothing, such as the same answer again, doesn't
-  count, so undo takes back the one before it.
-- Switching to ruling out, or back, changes nothing else. It's only ever on for a question with two
-  or more choices. Answering, skipping, undoing, clearing, starting over and moving to another
-  question switch it off. Showing more choices leaves it as it was.
-- Typing, erasing or dropping a measurement changes nothing but what's typed. Entering it answers the
-  question being asked, or changes no reply if it can't be read. That each character is kept, and
-  how the text is read, are only tested.
-- Opening or closing the help, an explanation or a comparison changes nothing but which page is
-  shown. That both lists keep their place meanwhile is only tested.
-
-**Comparing, and the screen**
-- A trait counts as telling two lookalikes apart exactly when both record it and they share no value
-  or number. Two ranges count as the same exactly when both ends are equal.
-- A terminal counts as too short exactly when the summary and the choices don't fit with three rows
-  of each list and one of the explanation. Otherwise they get all of those rows. Counting the rows
-  that a text takes, and that 80 by 24 is always enough, are only tested.
-- Once the practice set is marked as such, every page asks for its "invented" label. Marking it, and
-  that the label can be seen, are only tested.
+- The suggestion is chosen as described above, and there's none exactly when no open question can
+  separate the species that remain. NOTES.md says how the expected numbers are worked out. They're
+  rounded by less than two millionths of a species.
+- The skipped questions that are found to help are exactly those that can separate the matches, or
+  failing that, both groups together. The first "not" whose question has another choice that can
+  separate the matches is found too.
+- An answer, a skip or a clearing changes only the question being asked. One undo takes back exactly
+  one such change, or one fresh start.
+- Moving about, opening or closing a page, and switching to ruling out change no answer. Nor does
+  typing a measurement, until it's entered.
+- A trait tells two lookalikes apart exactly when both record it and they share no value or number.
 
 ## What's only tested
-[A plain model](src/model.tests), which shares no code with the program, is compared with it on
-random tables:
-- After each of a run of mixed keys, the screen has the model's answers, species, disagreements and
-  question. A digit is taken to mean the choice that was drawn beside it. Some runs type,
-  correct, drop and enter measurements, and some rule choices out.
-- The summary gives the model's suggestion and estimate, names the skips and the "not" that could
-  still help, and says when nothing left can separate the candidates. Lookalikes come in the model's
-  order.
-- At 80 by 24, the arrows reach each species that remains, with its disagreement.
+- Reading a table is only tested. That includes which cells are blank, a trait's least and greatest
+  numbers, and which tables are refused. So is reading a measurement that you type.
+- Which action a key or a click sets off is only tested, and so is that the lists keep their place.
+- All that's drawn is only tested. That includes the summary's words, the choice beside each digit, the
+  order of lookalikes, the practice set's label, and that 80 by 24 is always enough.
 
-Other tests at that size check that each choice is shown in full beside its digit, for choices of up
-to 300 columns, that a disagreement too tall for its pane keeps the start of both sides, and that
-long names don't crowd it out. With long and awkward names and choices, at random sizes, a digit
-answers just when its choice is drawn beside it, and the key asks for a larger terminal just when it
-lacks room. Random keys and clicks then change nothing. A run that opens and closes a page after
-each random key shows the same screens as one that doesn't, scroll bars aside. So does one that starts
-to type a measurement, presses other keys, clicks and drops it. At random sizes, typing works just
-when it can be seen, and never makes the terminal too small, and ruling out offers the same choices
-under the same digits.
-
-Random tables show the same screens with soft hyphens as without. A random character that's typed
-between two digits is kept, and Enter reads random text as a cell would be read. After random replies
-and scrolling, the list of species starts at its very top. Each way of bringing species back gives
-the arrows to the right list.
-
-Reading a table is only tested, including its numbers and which of its cells are blank. Random tables
-are read the same whatever their separator, empty rows and columns, or invisible characters, and no
-answer counts against a random cell with a `?` in it. Refusing tables, the comparison, the help and
-the practice label have their own tests, and random keys, clicks and resizing are tried for panics. A
-script plays the built program on 20,000 species and 100 traits, once with 20 of them measured and
-once ruling out a choice of each.
-
-## What's checked as it runs
-When a table is opened, each species is checked to have one cell for each trait, and each cell to
-name only that trait's choices, with no repeats, or to lie between its least and greatest numbers.
-Positions and sums are checked where they're used.
+Many of these tests press random keys on random tables, and some compare the screen with
+[a plain model](src/model.tests) that shares no code with the program. A script also plays the built
+program on 20,000 species and 100 traits.

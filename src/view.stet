@@ -10,8 +10,7 @@ import ./main_keys
 import ./question_view
 
 // This runs several times for each key, so an action belongs in a handler, which runs once. The
-// lists have no handlers. lists_view notes what they report as it draws them, which is safe to
-// repeat.
+// lists have no handlers, so the question and the species' place also change as lists_view draws.
 pub fn show(edit app: App) {
   // No screen of the practice set is drawn without its label.
   claim if (old app).source is :practice { practice_label called }
