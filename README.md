@@ -74,7 +74,7 @@ room for any table.
   offered as `1 3  2 1  3 2`, so pressing 3 answers 2. It's better to give a count a unit, as in
   `Septa [count]`. Then you type the count itself and press Enter.
 - **`-` and `gray or green` are values like any other,** and so are `n/a` and `unknown`. Answering
-  green counts against a species whose cell has one of them. Write `gray|green` for a species that
+  green counts against a species whose cell is one of them. Write `gray|green` for a species that
   varies, and leave the cell blank if you don't know.
 - **Each kind of dash spells a different value.** `K-` with a hyphen, `K–` with an en dash and `K−`
   with a minus sign are three choices, so keep to one kind.
@@ -163,7 +163,8 @@ These hold for every table, as it was read, and every set of answers. They don't
 
 ## What's only tested
 - Reading a table is only tested. That includes which cells are blank, a trait's least and greatest
-  numbers, and which tables are refused. So is reading a measurement that you type.
+  numbers, and which tables are refused. So is reading a measurement that you type. That each
+  species has one valid cell for each trait is checked whenever a table is opened.
 - Which action a key or a click sets off is only tested, and so is that the lists keep their place.
 - All that's drawn is only tested. That includes the summary's words, the choice beside each digit, the
   order of lookalikes, the practice set's label, and that 80 by 24 is always enough.
